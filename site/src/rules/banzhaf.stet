@@ -1,0 +1,128 @@
+// The Banzhaf count: in how many of all the possible coalitions each voter is decisive.
+import ./game { Game, Voter, heads_in_favor, is_decisive, max_voters, weight_in_favor, wins }
+
+part proofs/banzhaf
+
+// Every way that this many voters can vote. `each_coalition_once` proves that it's just that.
+pub spec fn coalitions(size: Int) -> List<List<Bool>> {
+  decreases size
+  claim every votes in result { votes.size == max(size, 0) }
+
+  if size <= 0 { return [[]] }
+  fewer = coalitions(size - 1)
+  fewer.map(votes => votes + [false]) + fewer.map(votes => votes + [true])
+}
+
+pub spec fn times_decisive(game: Game, voter: Int) -> Int {
+  coalitions(game.voters.size).count(votes => is_decisive(game, votes, voter))
+}
+
+pub fn count_winning(game: Game) -> Int {
+  claim result == coalitions(game.voters.size).count(votes => wins(game, votes))
+  claim result == ways(game.voters, game.voters.size, game.weight_needed, game.heads_needed)
+
+  proof ways_counts_wins(game)
+  all = game.tally(List.filled(game.voters.size, true))
+  proof all_in_favor(game.voters, List.filled(game.voters.size, true))
+  count_ways(
+    game.voters, game.voters.size, game.weight_needed, game.heads_needed, all.weight, all.heads,
+  )
+}
+
+// A voter is decisive in all the winning coalitions but those that would still win if that voter's
+// vote were thrown away.
+pub fn count_decisive(game: Game) -> List<Int> {
+  claim result.size == game.voters.size
+  claim every voter, count in result { count == times_decisive(game, voter) }
+
+  winning = count_winning(game)
+  var counts = List<Int>()
+  for voter in 0..game.voters.size {
+    invariant counts.size == voter
+    invariant every at, count in counts { count == times_decisive(game, at) }
+
+    var voters = game.voters
+    voters[voter] = Voter { weight: 0, heads: 0 }
+    proof decisive_is_what_is_lost(game, voter)
+    counts.push(winning - count_winning(Game { ..game, voters }))
+  }
+
+  counts
+}
+
+// Counts the ways in which the first `size` voters, who have `weight_left` and `heads_left` among
+// them, can supply what's still needed. Once a result is certain, the coalitions that only differ
+// in the remaining votes are counted all together.
+fn count_ways(
+  voters: [Voter],
+  size: Size,
+  weight_needed: Int,
+  heads_needed: Int,
+  weight_left: Int,
+  heads_left: Int,
+) -> Int {
+  proved require size <= voters.size <= max_voters
+  proved require weight_left == voters[..size].sum(voter => Int(voter.weight))
+  proved require heads_left == voters[..size].sum(voter => Int(voter.heads))
+  claim result == ways(voters, size, weight_needed, heads_needed)
+
+  proof certain_results(voters, size, weight_needed, heads_needed)
+  if weight_needed > weight_left or heads_needed > heads_left { return 0 }
+  if weight_needed <= 0 and heads_needed <= 0 { return 1 << size }
+
+  last = voters[size - 1]
+  (weight_rest, heads_rest) = (weight_left - last.weight, heads_left - last.heads)
+  count_ways(voters, size - 1, weight_needed, heads_needed, weight_rest, heads_rest) + count_ways(
+    voters,
+    size - 1,
+    weight_needed - last.weight,
+    heads_needed - last.heads,
+    weight_rest,
+    heads_rest,
+  )
+}
+
+// What `count_ways` works out, with no shortcuts.
+pub spec fn ways(voters: [Voter], size: Int, weight: Int, heads: Int) -> Int {
+  decreases size
+
+  if size <= 0 or size > voters.size { return Int(weight <= 0 and heads <= 0) }
+  last = voters[size - 1]
+  ways(voters, size - 1, weight, heads)
+    + ways(voters, size - 1, weight - last.weight, heads - last.heads)
+}
+
+// No coalition is left out, and none is counted twice.
+pub proof fn each_coalition_once(votes: [Bool]) {
+  claim coalitions(votes.size).count(other => other == votes) == 1
+
+  if votes.size > 0 { each_coalition_once(votes[..votes.size - 1]) }
+}
+
+// A voter who has at least another's weight and heads is decisive at least as often. Heads only
+// come into it if there's a head count.
+pub proof fn more_is_never_less(game: Game, more: Size, less: Size) {
+  require more < game.voters.size, less < game.voters.size
+  require game.voters[more].weight >= game.voters[less].weight
+  require game.voters[more].heads >= game.voters[less].heads or game.heads_needed == 0
+  claim times_decisive(game, more) >= times_decisive(game, less)
+
+  if more != less {
+    (size, weight, heads) = (game.voters.size, Int(game.weight_needed), Int(game.heads_needed))
+    (larger, smaller) = (game.voters[more], game.voters[less])
+    decisive_is_what_is_lost(game, more)
+    decisive_is_what_is_lost(game, less)
+    split_on_voter(silenced(game.voters, more), size, less, weight, heads)
+    split_on_voter(silenced(game.voters, less), size, more, weight, heads)
+    others = silenced(silenced(game.voters, more), less)
+    prove others == silenced(silenced(game.voters, less), more)
+    needing_less_is_easier(
+      others,
+      size,
+      weight - larger.weight,
+      heads - larger.heads,
+      weight - smaller.weight,
+      heads - smaller.heads,
+    )
+  }
+}

@@ -1,0 +1,149 @@
+// The lemmas that tie the quick count to the list of all coalitions.
+part of banzhaf
+
+spec fn silenced(voters: [Voter], voter: Int) -> List<Voter> {
+  require 0 <= voter < voters.size
+
+  voters.with_item_at(voter, Voter { weight: 0, heads: 0 })
+}
+
+spec fn supplies(voters: [Voter], votes: [Bool], weight: Int, heads: Int) -> Bool {
+  weight_in_favor(voters, votes) >= weight and heads_in_favor(voters, votes) >= heads
+}
+
+proof fn all_in_favor(voters: [Voter], votes: [Bool]) {
+  require votes.size <= voters.size, every vote in votes { vote }
+  claim weight_in_favor(voters, votes) == voters[..votes.size].sum(voter => Int(voter.weight))
+  claim heads_in_favor(voters, votes) == voters[..votes.size].sum(voter => Int(voter.heads))
+
+  if votes.size > 0 { all_in_favor(voters, votes[..votes.size - 1]) }
+}
+
+proof fn certain_results(voters: [Voter], size: Int, weight: Int, heads: Int) {
+  require 0 <= size <= voters.size
+  claim if weight <= 0 and heads <= 0 { ways(voters, size, weight, heads) == 1 << size }
+  claim if weight > voters[..size].sum(voter => Int(voter.weight))
+      or heads > voters[..size].sum(voter => Int(voter.heads)) {
+    ways(voters, size, weight, heads) == 0
+  }
+
+  if size > 0 {
+    last = voters[size - 1]
+    certain_results(voters, size - 1, weight, heads)
+    certain_results(voters, size - 1, weight - last.weight, heads - last.heads)
+  }
+}
+
+proof fn ways_counts_coalitions(voters: [Voter], size: Int, weight: Int, heads: Int) {
+  require 0 <= size <= voters.size
+  claim ways(voters, size, weight, heads)
+    == coalitions(size).count(votes => supplies(voters, votes, weight, heads))
+
+  if size > 0 {
+    last = voters[size - 1]
+    ways_counts_coalitions(voters, size - 1, weight, heads)
+    ways_counts_coalitions(voters, size - 1, weight - last.weight, heads - last.heads)
+    fewer = coalitions(size - 1)
+    prove every votes in fewer {
+      supplies(voters, votes + [false], weight, heads) == supplies(voters, votes, weight, heads)
+    }
+
+    prove every votes in fewer {
+      supplies(voters, votes + [true], weight, heads)
+        == supplies(voters, votes, weight - last.weight, heads - last.heads)
+    }
+
+    prove fewer.map(votes => votes + [false]).count(votes => supplies(voters, votes, weight, heads))
+      == ways(voters, size - 1, weight, heads)
+    prove fewer.map(votes => votes + [true]).count(votes => supplies(voters, votes, weight, heads))
+      == ways(voters, size - 1, weight - last.weight, heads - last.heads)
+  }
+}
+
+proof fn ways_counts_wins(game: Game) {
+  claim ways(game.voters, game.voters.size, game.weight_needed, game.heads_needed)
+    == coalitions(game.voters.size).count(votes => wins(game, votes))
+
+  ways_counts_coalitions(game.voters, game.voters.size, game.weight_needed, game.heads_needed)
+}
+
+// Voting against comes to the same as having no vote, and neither helps a proposal.
+proof fn against_is_silent(voters: [Voter], votes: [Bool], voter: Int) {
+  require 0 <= voter < voters.size, votes.size <= voters.size
+
+  spec against = if voter < votes.size { votes.with_item_at(voter, false) } else { votes }
+  claim weight_in_favor(voters, against)
+    == weight_in_favor(silenced(voters, voter), votes)
+    <= weight_in_favor(voters, votes)
+  claim heads_in_favor(voters, against)
+    == heads_in_favor(silenced(voters, voter), votes)
+    <= heads_in_favor(voters, votes)
+
+  if votes.size > 0 { against_is_silent(voters, votes[..votes.size - 1], voter) }
+}
+
+proof fn decisive_is_what_is_lost(game: Game, voter: Int) {
+  require 0 <= voter < game.voters.size
+
+  spec size = game.voters.size
+  claim times_decisive(game, voter)
+    == ways(game.voters, size, game.weight_needed, game.heads_needed)
+      - ways(silenced(game.voters, voter), size, game.weight_needed, game.heads_needed)
+
+  ways_counts_coalitions(game.voters, size, game.weight_needed, game.heads_needed)
+  ways_counts_coalitions(silenced(game.voters, voter), size, game.weight_needed, game.heads_needed)
+  prove every votes in coalitions(size) {
+    Int(is_decisive(game, votes, voter))
+      == Int(supplies(game.voters, votes, game.weight_needed, game.heads_needed))
+        - Int(supplies(silenced(game.voters, voter), votes, game.weight_needed, game.heads_needed))
+  } by {
+    against_is_silent(game.voters, votes, voter)
+  }
+}
+
+// Any voter, and not just the last, is against in half of the coalitions and in favor in the rest.
+proof fn split_on_voter(voters: [Voter], size: Int, voter: Int, weight: Int, heads: Int) {
+  require 0 <= voter < voters.size, 0 <= size <= voters.size
+
+  spec others = silenced(voters, voter)
+  claim if voter >= size {
+    ways(voters, size, weight, heads) == ways(others, size, weight, heads)
+  }
+
+  claim if voter < size {
+    2 * ways(voters, size, weight, heads)
+      == ways(others, size, weight, heads)
+        + ways(others, size, weight - voters[voter].weight, heads - voters[voter].heads)
+  }
+
+  if size > 0 {
+    last = voters[size - 1]
+    split_on_voter(voters, size - 1, voter, weight, heads)
+    split_on_voter(voters, size - 1, voter, weight - last.weight, heads - last.heads)
+  }
+}
+
+proof fn needing_less_is_easier(
+  voters: [Voter],
+  size: Int,
+  weight: Int,
+  heads: Int,
+  more_weight: Int,
+  more_heads: Int,
+) {
+  require 0 <= size <= voters.size, weight <= more_weight, heads <= max(more_heads, 0)
+  claim ways(voters, size, weight, heads) >= ways(voters, size, more_weight, more_heads)
+
+  if size > 0 {
+    last = voters[size - 1]
+    needing_less_is_easier(voters, size - 1, weight, heads, more_weight, more_heads)
+    needing_less_is_easier(
+      voters,
+      size - 1,
+      weight - last.weight,
+      heads - last.heads,
+      more_weight - last.weight,
+      more_heads - last.heads,
+    )
+  }
+}
