@@ -1,0 +1,67 @@
+// The people who are writing the rules, and what each has contributed.
+import json { Json }
+import unicode
+import ./game { max_voters }
+
+pub const max_name_length = 24
+
+// With these limits, fourteen people's exact weights fit in a Weight.
+pub const max_hours = 20_000
+pub const max_dollars = 1_000_000
+
+pub type Hours = Int where 0 <= it <= max_hours, "Enter whole hours, from 0 to 20,000."
+pub type Dollars = Int where 0 <= it <= max_dollars, "Enter whole dollars, from 0 to 1,000,000."
+
+// `employer` is empty for someone who's independent.
+pub data Founder { name: Text, employer: Text = "", hours: Hours, dollars: Dollars }
+pub Founder is Json
+
+pub type Roster = List<Founder> where 1 <= it.size <= max_voters and problem_with(it) is none
+
+// Says why these people can't be a roster, in words for whoever entered them.
+pub fn problem_with(people: [Founder]) -> Text? {
+  if people.is_empty() { return "There has to be at least one founder." }
+  if people.size > max_voters {
+    return "There's room for {max_voters} founders, and no more."
+  }
+
+  for at, person in people {
+    if unicode.trim(person.name).is_empty() { return "Everyone needs a name." }
+    if max(person.name.char_count(), person.employer.char_count()) > max_name_length {
+      return "A name can have up to {max_name_length} characters."
+    }
+
+    if people[..at].any(other => is_same_name(other.name, person.name)) {
+      return "There's already a founder called {person.name}."
+    }
+  }
+
+  none
+}
+
+pub fn is_same_name(a: Str, b: Str) -> Bool { unicode.name_key(a) == unicode.name_key(b) }
+
+pub fn Founder.works_for(self, employer: Str) -> Bool {
+  not @employer.is_empty() and is_same_name(@employer, employer)
+}
+
+// Each employer once, as it was first spelled.
+pub fn employers(people: [Founder]) -> List<Text> {
+  var found = List<Text>()
+  for person in people {
+    if not person.employer.is_empty() and not found.any(known => person.works_for(known)) {
+      found.push(person.employer)
+    }
+  }
+
+  found
+}
+
+pub fn staff_size(people: [Founder], employer: Str) -> Int {
+  people.count(person => person.works_for(employer))
+}
+
+// The employers that have enough people here to form a bloc.
+pub fn shared_employers(people: [Founder]) -> List<Text> {
+  employers(people).filter(employer => staff_size(people, employer) > 1)
+}

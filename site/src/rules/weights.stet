@@ -1,0 +1,109 @@
+// Turns a blend into voting weights. They're whole numbers over a common denominator, so nothing is
+// rounded, and a coalition that's exactly on the threshold is judged rightly.
+import ./charter { Blend }
+import ./founders { Founder }
+import ./game { Weight, max_voters }
+
+pub fn of(people: [Founder], blend: Blend) -> List<Weight> {
+  require 1 <= people.size <= max_voters
+  claim result.size == people.size
+  spec hours = counted(people.map(person => Int(person.hours)))
+  spec dollars = counted(people.map(person => Int(person.dollars)))
+
+  // Divided by the total, this is equal% ÷ people + work% × share of hours + money% × share of
+  // dollars.
+  claim every at, weight in result {
+    weight == blended(blend, people.size, hours[at], hours.sum(), dollars[at], dollars.sum())
+  }
+
+  claim result.sum() == 100 * people.size * hours.sum() * dollars.sum()
+
+  // Nobody gets less weight than someone who has done no more and given no more.
+  claim every a, first in people {
+    every b, second in people {
+      if first.hours >= second.hours and first.dollars >= second.dollars { result[a] >= result[b] }
+    }
+  }
+
+  work = or_equal(people.map(person => Int(person.hours)))
+  money = or_equal(people.map(person => Int(person.dollars)))
+  (all_work, all_money) = (work.sum(), money.sum())
+  var weights = List<Weight>()
+  for at in 0..people.size {
+    invariant weights.size == at
+    invariant every done, weight in weights {
+      weight == blended(blend, people.size, work[done], all_work, money[done], all_money)
+    }
+
+    invariant weights.sum()
+      == at * blend.equal * all_work * all_money + people.size * (
+        blend.work * work[..at].sum() * all_money + blend.money * money[..at].sum() * all_work
+      )
+
+    for_being_here = blend.equal * all_work * all_money
+    for_work = blend.work * work[at] * all_money * people.size
+    for_money = blend.money * money[at] * all_work * people.size
+    weights.push(for_being_here + for_work + for_money)
+  }
+
+  prove every a in 0..people.size {
+    every b in 0..people.size {
+      if work[a] >= work[b] and money[a] >= money[b] { weights[a] >= weights[b] }
+    }
+  } by {
+    giving_more_never_costs(
+      blend,
+      people.size,
+      work[a],
+      work[b],
+      all_work,
+      money[a],
+      money[b],
+      all_money,
+    )
+  }
+
+  weights
+}
+
+// If nobody has contributed anything, then everyone has contributed the same.
+fn or_equal(amounts: [Int]) -> List<Int> {
+  claim result == counted(amounts)
+
+  if amounts.all(amount => amount == 0) { amounts.map(_ => 1) } else { amounts.list() }
+}
+
+pub spec fn counted(amounts: [Int]) -> List<Int> {
+  if every amount in amounts { amount == 0 } { amounts.map(_ => 1) } else { amounts }
+}
+
+pub spec fn blended(
+  blend: Blend,
+  people: Int,
+  hours: Int,
+  all_hours: Int,
+  dollars: Int,
+  all_dollars: Int,
+) -> Int {
+  blend.equal * all_hours * all_dollars
+    + people * (blend.work * hours * all_dollars + blend.money * dollars * all_hours)
+}
+
+proof fn giving_more_never_costs(
+  blend: Blend,
+  people: Int,
+  more_hours: Int,
+  hours: Int,
+  all_hours: Int,
+  more_dollars: Int,
+  dollars: Int,
+  all_dollars: Int,
+) {
+  require people >= 0,
+    all_hours >= 0,
+    all_dollars >= 0,
+    more_hours >= hours,
+    more_dollars >= dollars
+  claim blended(blend, people, more_hours, all_hours, more_dollars, all_dollars)
+    >= blended(blend, people, hours, all_hours, dollars, all_dollars)
+}
