@@ -1,0 +1,158 @@
+// Puts the founders, their rules and their blocs together, and gives the figures that the page
+// shows.
+import ./banzhaf
+import ./blocs
+import ./charter { Rules }
+import ./founders { Founder, Roster }
+import ./game { Game, Voter, Weight }
+import ./power { Power }
+import ./share { Share }
+import ./weights
+
+// A voter as the page shows it. `members` are places in the roster. A bloc's power belongs to the
+// bloc, and is never split among its members, since none of them can change a result alone.
+pub data Seat { name: Text, employer: Text, members: List<Size>, weight: Share, power: Power }
+
+pub fn Seat.is_bloc(self) -> Bool { @members.size > 1 }
+
+// The seats are in the same order as the game's voters, which is heaviest first.
+pub type Assembly {
+  pub readonly game: Game,
+  pub readonly total_weight: Weight,
+  pub readonly seats: List<Seat>,
+}
+  claim @seats.size == @game.voters.size
+  claim every at, seat in @seats { shows(seat, @game, at, @total_weight) }
+  claim every a in 0..@seats.size {
+    every b in 0..@seats.size { are_in_order(@seats, @game, a, b) }
+  }
+
+// More weight, whether exact or as shown, never shows less power. Any two people can be compared,
+// and so can a bloc, unless a head count favors the lighter voter for having more people.
+pub spec fn are_in_order(seats: [Seat], game: Game, a: Int, b: Int) -> Bool {
+  require 0 <= a < seats.size, 0 <= b < seats.size, seats.size == game.voters.size
+
+  is_heavier = game.voters[a].weight >= game.voters[b].weight or seats[a].weight > seats[b].weight
+  is_outnumbered = game.heads_needed > 0 and seats[a].members.size < seats[b].members.size
+  if is_heavier and not is_outnumbered {
+    seats[a].power.index >= seats[b].power.index
+      and seats[a].power.decisive >= seats[b].power.decisive
+  } else {
+    true
+  }
+}
+
+pub spec fn shows(seat: Seat, game: Game, voter: Int, total_weight: Int) -> Bool {
+  0 <= voter < game.voters.size
+    and seat.members.size == game.voters[voter].heads
+    and seat.weight == share.rounded(game.voters[voter].weight, total_weight)
+    and power.describes(seat.power, game, voter)
+}
+
+// `together` names the employers whose people vote as one.
+pub fn convene(roster: Roster, rules: Rules, together: [Text]) -> Assembly {
+  spec own = weights.of(roster, rules.blend)
+  claim result.total_weight == own.sum()
+  claim every weight: Weight {
+    (weight >= result.game.weight_needed)
+      == charter.reaches(rules.majority, weight, result.total_weight)
+  }
+
+  claim result.game.heads_needed == min(rules.head_count, roster.size)
+
+  // Everyone has exactly one seat, and a seat has just its members' weight.
+  claim every person in 0..roster.size {
+    result.seats.sum(seat => seat.members.count(member => member == person)) == 1
+  }
+
+  claim every at, seat in result.seats {
+    result.game.voters[at].weight == weight_of(seat.members, own)
+  }
+
+  own_weights = weights.of(roster, rules.blend)
+  total_weight = own_weights.sum()
+  groups = blocs.form(roster, together).sorted_by(members => -weight_of(members, own_weights))
+  game = Game {
+    voters: groups.map(members => Voter {
+      weight: weight_of(members, own_weights),
+      heads: members.size,
+    }),
+    weight_needed: rules.majority.weight_needed(total_weight),
+    heads_needed: rules.heads_needed(roster.size),
+  }
+
+  seats = seat_all(roster, groups, game, total_weight)
+  prove every person in 0..roster.size {
+    seats.sum(seat => seat.members.count(member => member == person)) == 1
+  } by {
+    prove groups.sum(members => members.count(member => member == person)) == 1
+  }
+
+  prove every a in 0..seats.size {
+    every b in 0..seats.size { are_in_order(seats, game, a, b) }
+  } by {
+    shown_in_order(seats, game, total_weight, a, b)
+  }
+
+  Assembly { game, total_weight, seats }
+}
+
+fn weight_of(members: [Size], own_weights: [Weight]) -> Int {
+  members.sum(member => own_weights[member])
+}
+
+fn seat_all(
+  roster: [Founder],
+  groups: [List<Size>],
+  game: Game,
+  total_weight: Weight,
+) -> List<Seat> {
+  require groups.size == game.voters.size
+  proved require every at, members in groups { members.size == game.voters[at].heads }
+  claim result.map(seat => seat.members) == groups
+  claim every at, seat in result { shows(seat, game, at, total_weight) }
+
+  powers = power.measure(game)
+  var seats = List<Seat>()
+  for at, members in groups {
+    invariant seats.size == at
+    invariant every done, seat in seats {
+      seat.members == groups[done] and shows(seat, game, done, total_weight)
+    }
+
+    first = roster[members[0]]
+    seats.push(Seat {
+      name: if members.size > 1 { "{first.employer} bloc" } else { first.name },
+      employer: first.employer,
+      members,
+      weight: share.of(game.voters[at].weight, total_weight),
+      power: powers[at],
+    })
+  }
+
+  seats
+}
+
+pub fn Assembly.seat_of(self, person: Size) -> Size {
+  @seats.find_where(seat => seat.members.has(person)) else panic("everyone has a seat")
+}
+
+pub fn Assembly.coalition_count(self) -> Int { 1 << @seats.size }
+
+proof fn shown_in_order(seats: [Seat], game: Game, total_weight: Int, a: Size, b: Size) {
+  require a < seats.size, b < seats.size, seats.size == game.voters.size
+  require shows(seats[a], game, a, total_weight), shows(seats[b], game, b, total_weight)
+  claim are_in_order(seats, game, a, b)
+
+  (first, second) = (game.voters[a], game.voters[b])
+  if first.weight < second.weight {
+    share.rounding_keeps_order(first.weight, second.weight, total_weight)
+  } else if first.heads >= second.heads or game.heads_needed == 0 {
+    banzhaf.more_is_never_less(game, a, b)
+    share.rounding_keeps_order(
+      seats[b].power.decisive,
+      seats[a].power.decisive,
+      power.all_times_decisive(game),
+    )
+  }
+}

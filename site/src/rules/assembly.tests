@@ -1,0 +1,97 @@
+import ./charter { Blend, Majority }
+import ./game { Heads }
+
+const by_money = Blend { equal: 0, work: 0, money: 100 }
+
+const patron_and_staff: Roster = [
+  Founder { name: "Ann", employer: "Acme", hours: 0, dollars: 10 },
+  Founder { name: "Pat", hours: 0, dollars: 40 },
+  Founder { name: "Bob", employer: "Acme", hours: 0, dollars: 10 },
+  Founder { name: "Ivy", hours: 0, dollars: 30 },
+  Founder { name: "Cal", employer: "Acme", hours: 0, dollars: 10 },
+]
+
+fn figures(head_count: Heads, together: [Text]) -> List<Text> {
+  rules = Rules { blend: by_money, majority: :more_than_half, head_count }
+  convene(patron_and_staff, rules, together).seats
+    .map(seat => "{seat.name} {share.text(seat.weight)} {seat.power.decisive}")
+}
+
+test "a bloc is one voter, with all its members' weight" {
+  expect figures(0, [])
+    == ["Pat 40.0% 11", "Ivy 30.0% 5", "Ann 10.0% 3", "Bob 10.0% 3", "Cal 10.0% 3"]
+  expect figures(0, ["Acme"]) == ["Pat 40.0% 2", "Acme bloc 30.0% 2", "Ivy 30.0% 2"]
+}
+
+test "a bloc brings all its members to a head count, and so can outrank a heavier person" {
+  expect figures(3, ["Acme"]) == ["Pat 40.0% 1", "Acme bloc 30.0% 3", "Ivy 30.0% 1"]
+}
+
+test "a head count larger than the group asks for everyone" {
+  expect figures(14, ["Acme"]) == ["Pat 40.0% 1", "Acme bloc 30.0% 1", "Ivy 30.0% 1"]
+}
+
+type Amount = Int where 0 <= it <= 6
+
+// This model knows nothing of seats. It tries each vote of the people, and skips those that split
+// Acme.
+fn model_decisive(people: [Founder], rules: Rules, is_together: Bool, person: Size) -> Int {
+  own = weights.of(people, rules.blend)
+  var bloc = 0
+  for at, other in people {
+    if is_together and other.employer == "Acme" { bloc |= 1 << at }
+  }
+
+  moved = if ((bloc >> person) & 1) == 1 { bloc } else { 1 << person }
+  var count = 0
+  for yes in 0..(1 << people.size) {
+    if ((yes & bloc) != 0 and (yes & bloc) != bloc) or (yes & moved) == 0 { continue }
+    if model_passes(own, rules, yes) and not model_passes(own, rules, yes - moved) { count += 1 }
+  }
+
+  count
+}
+
+fn model_passes(own: [Weight], rules: Rules, yes: Int) -> Bool {
+  in_favor = List.filled_by(own.size, at => at).filter(at => ((yes >> at) & 1) == 1)
+  weight = in_favor.sum(at => Int(own[at]))
+  total = own.sum(each => Int(each))
+  has_weight = match rules.majority {
+    :more_than_half => weight > total - weight
+    :two_thirds => weight >= 2 * (total - weight)
+    :at_least(percent) => 100 * weight / total >= percent
+  }
+
+  has_weight and (in_favor.size >= rules.head_count or in_favor.size == own.size)
+}
+
+test "everyone's count matches a plain model" (
+  drawn: List<(Amount, Amount, Bool)>,
+  equal: Amount,
+  majority: Majority,
+  head_count: Amount,
+  is_together: Bool,
+) {
+  var people = [Founder { name: "First", hours: 1, dollars: 0 }].list()
+  for at, (hours, dollars, is_staff) in drawn.first_items(6) {
+    people.push(Founder {
+      name: "{at}",
+      employer: if is_staff { "Acme" } else { "" },
+      hours,
+      dollars,
+    })
+  }
+
+  rules = Rules {
+    blend: Blend { equal: 10 * equal, work: 60 - 10 * equal, money: 40 },
+    majority,
+    head_count,
+  }
+
+  together: List<Text> = if is_together { ["Acme"] } else { [] }
+  assembly = convene(people, rules, together)
+  for person in 0..people.size {
+    expect assembly.seats[assembly.seat_of(person)].power.decisive
+      == model_decisive(people, rules, is_together, person)
+  }
+}
