@@ -3,7 +3,7 @@ import ./game { Heads }
 
 const by_money = Blend { equal: 0, work: 0, money: 100 }
 
-const patron_and_staff: Roster = [
+const patron_and_staff: List<Founder> = [
   Founder { name: "Ann", employer: "Acme", hours: 0, dollars: 10 },
   Founder { name: "Pat", hours: 0, dollars: 40 },
   Founder { name: "Bob", employer: "Acme", hours: 0, dollars: 10 },

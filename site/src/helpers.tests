@@ -1,0 +1,40 @@
+// What the page tests share.
+import json
+import test_tabs { BrowserTab, css }
+import ./rules/charter { Blend, Rules }
+import ./rules/founders { Founder }
+import ./rules/plan { Plan }
+
+// Four people whose coalitions can be counted by hand. By money alone they have 40, 30, 20 and 10
+// percent of the weight, and by work alone the reverse. They aren't listed in either order.
+pub fn quartet() -> Plan {
+  Plan {
+    ..plan.example(),
+    roster: [
+      Founder { name: "Cal", employer: "Acme", hours: 30, dollars: 200 },
+      Founder { name: "Ann", hours: 10, dollars: 400 },
+      Founder { name: "Dot", hours: 40, dollars: 100 },
+      Founder { name: "Bob", employer: "Acme", hours: 20, dollars: 300 },
+    ],
+    rules: Rules {
+      blend: Blend { equal: 0, work: 0, money: 100 },
+      majority: :more_than_half,
+      head_count: 0,
+    },
+  }
+}
+
+pub fn open_with(start: Plan) -> BrowserTab {
+  tab = test_tabs.open_tab("/")
+  tab.store(:local, "plan", json.encode(start))
+  tab.reload()
+  tab
+}
+
+// Each voter in the main picture, as their name, their weight and their power.
+pub fn ribbon_labels(tab: BrowserTab) -> List<Text> {
+  names = tab.texts(css(".ribbons .name"))
+  weights = tab.texts(css(".ribbons .weight .figure"))
+  powers = tab.texts(css(".ribbons .power .figure"))
+  List.filled_by(names.size, at => "{names[at]} {weights[at]} {powers[at]}")
+}
