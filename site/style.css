@@ -46,3 +46,9 @@ body { background: var(--paper); }
   white-space: nowrap;
 }
 .mark.veto { border: 1px solid var(--veto); background: var(--veto); color: var(--sheet); }
+
+.overview { display: grid; grid-template-columns: minmax(0, 1fr) 16rem; gap: 1.5rem; }
+
+@media (max-width: 76rem) {
+  .overview { grid-template-columns: minmax(0, 1fr); }
+}

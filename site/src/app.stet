@@ -1,3 +1,4 @@
+import ./views/findings { Findings }
 import ./views/ribbons { Ribbons }
 
 view Page() {
@@ -13,6 +14,7 @@ view Page() {
     <main>
       <section class="overview panel" aria-label="Weight and power">
         <Ribbons/>
+        <Findings/>
       </section>
     </main>
   </div>

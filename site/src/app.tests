@@ -1,5 +1,5 @@
 import test_tabs { css, open_tab }
-import ./helpers { open_with, quartet, ribbon_labels }
+import ./helpers { named, open_with, quartet, ribbon_labels }
 
 with test_tabs
 
@@ -19,4 +19,32 @@ test "the example opens with a veto and two wasted votes" {
   tab = open_tab("/")
   expect ribbon_labels(tab)[0] == "Marta 33.6% 48.7%"
   expect tab.texts(css(".ribbons .mark")) == ["veto", "no say", "no say"]
+}
+
+test "whoever can block alone or never matters is named" {
+  tab = open_tab("/")
+  expect named(tab) == ["Marta", "Wren and Kofi"]
+  expect tab.texts(css("#mismatch p")) == ["Dev has 30.5% of the weight and 48.3% of the power."]
+}
+
+test "rules with no extremes name nobody" {
+  tab = open_with(quartet())
+  expect named(tab) == ["Nobody", "Nobody"]
+  expect tab.texts(css("#checked"))
+    == ["All 16 possible coalitions are counted, and 7 of them can pass a proposal."]
+}
+
+test "a bloc's members are named with it" {
+  var start = quartet()
+  start.together = ["Acme"]
+  expect named(open_with(start)) == ["Acme bloc (Cal, Bob)", "Nobody"]
+}
+
+test "a founder who's alone holds all the power" {
+  var start = quartet()
+  start.roster = start.roster[..1].list()
+  tab = open_with(start)
+  expect ribbon_labels(tab) == ["Cal 100% 100%"]
+  expect tab.is_visible("Cal can also pass any proposal alone.")
+  expect tab.is_visible("Everyone’s power is within a point of their weight.")
 }

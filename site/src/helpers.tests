@@ -38,3 +38,6 @@ pub fn ribbon_labels(tab: BrowserTab) -> List<Text> {
   powers = tab.texts(css(".ribbons .power .figure"))
   List.filled_by(names.size, at => "{names[at]} {weights[at]} {powers[at]}")
 }
+
+// Who can block alone, and whose vote never matters.
+pub fn named(tab: BrowserTab) -> List<Text> { tab.texts(css(".findings .names")) }

@@ -1,0 +1,19 @@
+// Puts rules and names into words.
+import ./rules/assembly { Seat }
+import ./rules/founders { Founder }
+
+pub fn listed(items: [Text]) -> Text {
+  if items.size <= 1 { return items.join("") }
+  "{items[..items.size - 1].join(", ")} and {items[items.size - 1]}"
+}
+
+expect [listed([]), listed(["A"]), listed(["A", "B"]), listed(["A", "B", "C"])]
+  == ["", "A", "A and B", "A, B and C"]
+
+pub fn people(count: Int) -> Text { count.with_noun("person", "people") }
+
+// A bloc's name is followed by those of its members.
+pub fn full_name(seat: Seat, roster: [Founder]) -> Text {
+  if not seat.is_bloc() { return seat.name }
+  "{seat.name} ({seat.members.map(member => roster[member].name).join(", ")})"
+}
