@@ -47,8 +47,19 @@ body { background: var(--paper); }
 }
 .mark.veto { border: 1px solid var(--veto); background: var(--veto); color: var(--sheet); }
 
+main { display: grid; grid-template-columns: 19rem minmax(0, 1fr); gap: 1.25rem; align-items: start; }
+main > * { grid-column: 2; }
+main > aside { grid-area: 1 / 1 / span 6; }
+
+.swatch { display: inline-block; flex: none; width: 0.7rem; height: 0.7rem; border-radius: 3px; background: var(--tone); }
+
 .overview { display: grid; grid-template-columns: minmax(0, 1fr) 16rem; gap: 1.5rem; }
 
 @media (max-width: 76rem) {
   .overview { grid-template-columns: minmax(0, 1fr); }
+}
+
+@media (max-width: 56rem) {
+  main { grid-template-columns: minmax(0, 1fr); }
+  main > *, main > aside { grid-area: auto; }
 }

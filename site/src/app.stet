@@ -1,3 +1,4 @@
+import ./views/controls { Controls }
 import ./views/findings { Findings }
 import ./views/ribbons { Ribbons }
 
@@ -16,6 +17,7 @@ view Page() {
         <Ribbons/>
         <Findings/>
       </section>
+      <Controls/>
     </main>
   </div>
 }

@@ -41,3 +41,6 @@ pub fn ribbon_labels(tab: BrowserTab) -> List<Text> {
 
 // Who can block alone, and whose vote never matters.
 pub fn named(tab: BrowserTab) -> List<Text> { tab.texts(css(".findings .names")) }
+
+// What the sliders say: the three parts of the blend, the majority and the head count.
+pub fn readings(tab: BrowserTab) -> List<Text> { tab.texts(css(".slider strong")) }

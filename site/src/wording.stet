@@ -1,5 +1,6 @@
 // Puts rules and names into words.
 import ./rules/assembly { Seat }
+import ./rules/charter { Majority }
 import ./rules/founders { Founder }
 
 pub fn listed(items: [Text]) -> Text {
@@ -16,4 +17,10 @@ pub fn people(count: Int) -> Text { count.with_noun("person", "people") }
 pub fn full_name(seat: Seat, roster: [Founder]) -> Text {
   if not seat.is_bloc() { return seat.name }
   "{seat.name} ({seat.members.map(member => roster[member].name).join(", ")})"
+}
+
+pub table majority(needed: Majority) -> Text {
+  :more_than_half    => "over half"
+  :two_thirds        => "two thirds"
+  :at_least(percent) => "{percent}%"
 }

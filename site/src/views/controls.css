@@ -1,0 +1,17 @@
+.controls { display: grid; gap: 1.1rem; align-content: start; padding: 1.1rem 1.25rem; font-size: 0.875rem; }
+
+fieldset { display: grid; gap: 0.45rem; min-width: 0; margin: 0; padding: 0; border: 0; }
+legend { margin-bottom: 0.4rem; padding: 0; font: 600 1.1rem var(--font-heading); }
+
+.slider { display: grid; grid-template-columns: 1fr auto; gap: 0 0.5rem; font-weight: 400; }
+.slider strong { font-variant-numeric: tabular-nums; }
+.slider input { grid-column: 1 / -1; width: 100%; min-height: 0; height: 1.25rem; margin: 0; }
+
+.bloc { display: flex; align-items: center; gap: 0.5rem; }
+.bloc .employer { overflow: hidden; text-overflow: ellipsis; white-space: nowrap; }
+.bloc small { flex: none; margin-left: auto; }
+
+/* On a wide screen the controls stay in view while the page scrolls. */
+@media (min-width: 56.01rem) {
+  .controls { position: sticky; top: 0.75rem; max-height: calc(100dvh - 1.5rem); overflow-y: auto; }
+}

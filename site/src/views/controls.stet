@@ -1,0 +1,95 @@
+// The controls for the rules, which stay in view beside whatever they change.
+import ../rules/charter { Basis, majorities }
+import ../rules/founders
+import ../state
+import ../wording
+
+pub view Controls() {
+  <aside class="controls panel" aria-label="The rules">
+    <fieldset>
+      <legend>"Blend the weights"</legend>
+      for basis in Basis.all { <BlendSlider basis={basis}/> }
+    </fieldset>
+    <fieldset>
+      <legend>"Set what it takes to pass"</legend>
+      <MajoritySlider/>
+      <HeadCountSlider/>
+    </fieldset>
+    <fieldset>
+      <legend>"Let colleagues vote together"</legend>
+      for employer in state.shared_employers {
+        <BlocSwitch employer={employer}/>
+      }
+      if state.shared_employers.is_empty() {
+        <small class="muted">"No two founders have the same employer."</small>
+      }
+    </fieldset>
+  </aside>
+}
+
+view Slider(label: Str, reading: Str, position: Int, last: Int, on.slide: Int) {
+  <label class="slider">
+    <span>{label}</span>
+    <strong>{reading}</strong>
+    <input
+      type="range"
+      aria-label={label}
+      aria-valuetext={reading}
+      min="0"
+      max={last}
+      value={position}
+      on.input={on.slide(value)}
+    />
+  </label>
+}
+
+view BlendSlider(basis: Basis) {
+  live percent = state.rules.blend.part(basis)
+
+  <Slider
+    label={basis.label}
+    reading="{@percent}%"
+    position={@percent}
+    last={100}
+    on.slide={state.set_blend(state.rules.blend.with_part(basis, value))}
+  />
+}
+
+view MajoritySlider() {
+  live majority = state.rules.majority
+
+  <Slider
+    label="Majority of the weight"
+    reading={wording.majority(@majority)}
+    position={@majority.position()}
+    last={majorities.size - 1}
+    on.slide={state.set_majority(majorities[value])}
+  />
+}
+
+view HeadCountSlider() {
+  live needed = state.current.game.heads_needed
+
+  <Slider
+    label="Head count"
+    reading={if @needed == 0 { "none" } else { "{@needed} of {wording.people(state.roster.size)}" }}
+    position={@needed}
+    last={state.roster.size}
+    on.slide={state.set_head_count(value)}
+  />
+}
+
+view BlocSwitch(employer: Str) {
+  <label class="bloc tone-{state.tone_of(employer)}">
+    <input
+      type="checkbox"
+      role="switch"
+      aria-label="{employer} votes together"
+      checked={state.votes_together(employer)}
+      on.change={state.set_together(employer, checked)}
+    />
+    <span class="swatch"></span>
+    <span class="employer">{employer}</span>
+    <small>{wording.people(founders.staff_size(state.roster, employer))}</small>
+  </label>
+}

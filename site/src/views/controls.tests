@@ -1,0 +1,63 @@
+import test_tabs { css, open_tab }
+import ../helpers { named, open_with, quartet, readings, ribbon_labels }
+
+with test_tabs
+
+test "the blend sets the weights, and always adds up to 100%" {
+  tab = open_with(quartet())
+  tab.type("Work contributed", "100")
+  expect ribbon_labels(tab)
+    == ["Dot 40.0% 41.7%", "Cal 30.0% 25.0%", "Bob 20.0% 25.0%", "Ann 10.0% 8.3%"]
+  tab.type("Equal votes", "40")
+  expect readings(tab) == ["40%", "60%", "0%", "over half", "none"]
+  expect ribbon_labels(tab)
+    == ["Dot 34.0% 41.7%", "Cal 28.0% 25.0%", "Bob 22.0% 25.0%", "Ann 16.0% 8.3%"]
+}
+
+test "a higher majority makes vetoes, from just past the weight that the others have" {
+  tab = open_with(quartet())
+  tab.type("Majority of the weight", "10")
+  expect readings(tab)[3] == "60%" and named(tab) == ["Nobody", "Nobody"]
+  tab.type("Majority of the weight", "11")
+  expect named(tab) == ["Ann", "Nobody"]
+  tab.type("Majority of the weight", "17")
+  expect readings(tab)[3] == "two thirds"
+  tab.type("Majority of the weight", "41")
+  expect readings(tab)[3] == "90%" and named(tab) == ["Ann, Bob and Cal", "Dot"]
+}
+
+test "a head count of three makes four people equal" {
+  tab = open_with(quartet())
+  tab.type("Head count", "3")
+  expect readings(tab)[4] == "3 of 4 people"
+  expect tab.texts(css(".ribbons .power .figure")) == ["25.0%", "25.0%", "25.0%", "25.0%"]
+}
+
+test "colleagues can vote together, and apart again" {
+  tab = open_with(quartet())
+  tab.click("Acme votes together")
+  expect ribbon_labels(tab) == ["Acme bloc 50.0% 60.0%", "Ann 40.0% 20.0%", "Dot 10.0% 20.0%"]
+  tab.click("Acme votes together")
+  expect ribbon_labels(tab).size == 4
+}
+
+test "the page explains a bloc that a head count lifts above a heavier person" {
+  var start = quartet()
+  start.roster[1].dollars = 550
+  tab = open_with(start)
+  tab.click("Acme votes together")
+  tab.type("Head count", "3")
+  expect ribbon_labels(tab) == ["Ann 47.8% 20.0%", "Acme bloc 43.5% 60.0%", "Dot 8.7% 20.0%"]
+  expect tab.is_visible(
+    "Acme bloc has less weight than Ann but more power, because it brings 2 people to the head count."
+  )
+}
+
+test "changes outlast a reload, and two tabs keep each other's" {
+  (first, second) = (open_with(quartet()), open_tab("/"))
+  first.type("Head count", "2")
+  second.type("Majority of the weight", "26")
+  first.reload()
+  expect readings(first) == ["0%", "0%", "100%", "75%", "2 of 4 people"]
+  expect readings(second) == readings(first)
+}
