@@ -3,11 +3,13 @@ import ../rules/charter { Basis, majorities }
 import ../rules/founders
 import ../state
 import ../wording
+import ./blend_picker { BlendPicker }
 
 pub view Controls() {
   <aside class="controls panel" aria-label="The rules">
     <fieldset>
       <legend>"Blend the weights"</legend>
+      <BlendPicker/>
       for basis in Basis.all { <BlendSlider basis={basis}/> }
     </fieldset>
     <fieldset>
