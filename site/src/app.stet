@@ -1,3 +1,6 @@
+import widgets/toasts
+import widgets/tooltips
+import ./views/charters { Charters }
 import ./views/controls { Controls }
 import ./views/findings { Findings }
 import ./views/ribbons { Ribbons }
@@ -18,6 +21,9 @@ view Page() {
         <Findings/>
       </section>
       <Controls/>
+      <Charters/>
     </main>
+    <toasts.ToastList/>
+    <tooltips.Tooltips/>
   </div>
 }

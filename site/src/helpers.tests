@@ -9,7 +9,8 @@ import ./rules/plan { Plan }
 // percent of the weight, and by work alone the reverse. They aren't listed in either order.
 pub fn quartet() -> Plan {
   Plan {
-    ..plan.example(),
+    together: [],
+    charters: [],
     roster: [
       Founder { name: "Cal", employer: "Acme", hours: 30, dollars: 200 },
       Founder { name: "Ann", hours: 10, dollars: 400 },

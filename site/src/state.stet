@@ -1,16 +1,19 @@
 // The plan, which is kept in the browser, and what follows from it.
 import storage
+import widgets/toasts
 import ./rules/assembly
-import ./rules/charter { Blend, Majority }
+import ./rules/charter { Blend, Charter, Majority }
 import ./rules/game { Heads }
 import ./rules/founders
-import ./rules/plan
+import ./rules/example
+import ./rules/plan { Plan }
 
-live saved = storage.slot("plan", plan.example())
+live saved = storage.slot("plan", example.start(), on.outside_change: offer_undo.stop())
 
 pub live roster = @saved.value.roster
 pub live rules = @saved.value.rules
 pub live together = @saved.value.together
+pub live charters = @saved.value.charters
 
 pub live current = assembly.convene(@roster, @rules, @together)
 pub live shared_employers = founders.shared_employers(@roster)
@@ -20,19 +23,49 @@ pub fn tone_of(employer: Str) -> Int {
   (@shared_employers.find_where(shared => founders.is_same_name(shared, employer)) else -1) + 1
 }
 
-pub fn set_blend(blend: Blend) { @saved.change(it => it.rules.blend = blend) }
+// Undo puts back the whole plan, so any later change, here or in another tab, withdraws the offer.
+fn change(make_change: pure fn(edit Plan)) {
+  offer_undo.stop()
+  @saved.change(make_change)
+}
 
-pub fn set_majority(majority: Majority) { @saved.change(it => it.rules.majority = majority) }
+fn change_with_undo(message: Str, make_change: pure fn(edit Plan)) {
+  before = copy @saved.value
+  change(make_change)
+  if @saved.value != before { offer_undo(message, before) }
+}
 
-pub fn set_head_count(heads: Heads) { @saved.change(it => it.rules.head_count = heads) }
+action offer_undo(message: Text, before: Plan) {
+  restart if running
+
+  if await toasts.show_with_button(message, "Undo") { @saved.set(before) }
+}
+
+pub fn set_blend(blend: Blend) { change(it => it.rules.blend = blend) }
+
+pub fn set_majority(majority: Majority) { change(it => it.rules.majority = majority) }
+
+pub fn set_head_count(heads: Heads) { change(it => it.rules.head_count = heads) }
 
 pub fn votes_together(employer: Str) -> Bool {
   @together.any(other => founders.is_same_name(other, employer))
 }
 
 pub fn set_together(employer: Str, is_together: Bool) {
-  @saved.change(it => {
+  change(it => {
     it.together.retain(other => not founders.is_same_name(other, employer))
     if is_together { it.together.push(employer) }
   })
+}
+
+pub fn save_charter(name: Str) {
+  change_with_undo("Saved “{name}”.", it => it.save_charter(name))
+}
+
+pub fn use_charter(chosen: Charter) {
+  change_with_undo("Now using “{chosen.name}”.", it => it.rules = chosen.rules)
+}
+
+pub fn delete_charter(name: Str) {
+  change_with_undo("Deleted “{name}”.", it => it.charters.retain(other => other.name != name))
 }

@@ -1,6 +1,6 @@
 // Puts rules and names into words.
 import ./rules/assembly { Seat }
-import ./rules/charter { Majority }
+import ./rules/charter { Basis, Majority, Rules }
 import ./rules/founders { Founder }
 
 pub fn listed(items: [Text]) -> Text {
@@ -23,4 +23,14 @@ pub table majority(needed: Majority) -> Text {
   :more_than_half    => "over half"
   :two_thirds        => "two thirds"
   :at_least(percent) => "{percent}%"
+}
+
+// The rules as a charter would state them, for a group of this size.
+pub fn clause(rules: Rules, group_size: Size) -> Text {
+  used = Basis.all.filter(basis => rules.blend.part(basis) > 0)
+  parts = used.map(basis => "{rules.blend.part(basis)}% {basis.name}")
+  at_least = if rules.majority is :more_than_half { "" } else { "at least " }
+  heads = rules.heads_needed(group_size)
+  also = if heads == 0 { "" } else { ", and at least {people(heads)}" }
+  "Weight is {listed(parts)}. Passing takes {at_least}{majority(rules.majority)} of it{also}."
 }

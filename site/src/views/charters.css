@@ -1,0 +1,13 @@
+ul { margin: 0; padding: 0; list-style: none; outline: none; }
+
+li { display: grid; grid-template-columns: repeat(auto-fit, minmax(13rem, 1fr)); gap: 0.9rem 1.75rem; margin: 0; padding: 1.1rem; }
+li.draft { border-radius: 8px; background: var(--paper); }
+li.saved + li.saved { border-top: 1px solid var(--border); }
+
+.about { display: grid; gap: 0.4rem; align-content: start; }
+h3 { margin: 0; font-size: 1.15rem; overflow-wrap: anywhere; }
+.badge { margin-left: 0.5rem; font-family: var(--font-sans); letter-spacing: 0; vertical-align: middle; }
+.clause { margin: 0; color: var(--muted-foreground); font-size: 0.85rem; }
+
+form { display: flex; flex-flow: row nowrap; gap: 0.4rem; }
+form input { flex: 1; min-width: 0; }

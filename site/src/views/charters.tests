@@ -1,0 +1,89 @@
+import test_tabs { BrowserTab, css, open_tab }
+import ../helpers { open_with, quartet, readings }
+
+with test_tabs
+
+fn saved_names(tab: BrowserTab) -> List<Text> { tab.texts(css(".saved h3 .title")) }
+
+fn save_as(tab: BrowserTab, name: Str) {
+  tab.type("Charter’s name", name)
+  tab.press("enter")
+}
+
+test "a saved charter shows what colleagues gain by voting together" {
+  tab = open_with(quartet())
+  tab.type("Majority of the weight", "11")
+  save_as(tab, "Strict")
+  tab.type("Equal votes", "100")
+
+  // Apart, the four are decisive 5, 3, 1 and 1 times. Together, Ann and the bloc need each other.
+  expect tab.texts(css(".saved .held"))
+    == ["40.0% of the power, on 50.0% of the weight", "50.0% of the power, on 50.0% of the weight"]
+  expect tab.texts(css(".saved .apart dd")) == ["Ann", "nobody"]
+  expect tab.texts(css(".saved .together dd")) == ["Acme bloc and Ann", "Dot"]
+  expect tab.attribute(css(".saved .apart .staff:first-child"), "style") == "width: 30%;"
+  expect tab.texts(css(".saved .clause"))
+    == ["Weight is 100% money. Passing takes at least 61% of it."]
+  expect tab.texts(css(".draft .held strong")) == ["50.0%", "60.0%"]
+}
+
+test "each employer can be tried, and the largest comes first" {
+  tab = open_tab("/")
+  expect tab.texts(css(".draft .together dd"))[0] == "Halcyon bloc and Marta"
+  tab.click(css("#charters button", text: "Northgate"))
+  expect tab.texts(css(".draft .together dd"))[0] == "Northgate bloc"
+}
+
+test "with no colleagues there's nothing to compare" {
+  var start = quartet()
+  start.roster[0].employer = ""
+  tab = open_with(start)
+  expect tab.count(css(".apart")) == 1 and tab.count(css(".together")) == 0
+}
+
+test "using a charter brings back its rules, even after a reload" {
+  tab = open_with(quartet())
+  tab.type("Head count", "3")
+  save_as(tab, "Heads")
+  tab.type("Head count", "0")
+  tab.reload()
+  expect not tab.is_visible("in use")
+  tab.click("Use Heads")
+  expect readings(tab)[4] == "3 of 4 people" and tab.is_visible("in use")
+  tab.click("Undo")
+  expect readings(tab)[4] == "none"
+}
+
+test "a charter needs a name, and one that's taken replaces the old charter" {
+  tab = open_with(quartet())
+  tab.type("Charter’s name", "  ")
+  expect tab.is_disabled("Save")
+  save_as(tab, "One")
+  save_as(tab, "Two")
+  tab.type("Head count", "2")
+  tab.type("Charter’s name", " ONE ")
+  tab.click("Replace")
+  expect saved_names(tab) == ["Two", "ONE"]
+  expect tab.texts(css(".saved .clause"))[1]
+    == "Weight is 100% money. Passing takes over half of it, and at least 2 people."
+}
+
+test "a deleted charter can be brought back, but not over a later change" {
+  tab = open_with(quartet())
+  save_as(tab, "One")
+  tab.click("Delete One")
+  expect saved_names(tab).is_empty()
+  tab.click("Undo")
+  expect saved_names(tab) == ["One"]
+  tab.click("Delete One")
+  tab.type("Head count", "2")
+  expect not tab.is_visible("Undo")
+}
+
+test "Undo can't erase another tab's work" {
+  (first, second) = (open_tab("/"), open_tab("/"))
+  first.click("Delete First draft")
+  expect first.is_visible("Undo")
+  save_as(second, "Theirs")
+  expect not first.is_visible("Undo") and saved_names(first)[0] == "Theirs"
+}
