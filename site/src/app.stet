@@ -4,6 +4,7 @@ import ./views/charters { Charters }
 import ./views/controls { Controls }
 import ./views/findings { Findings }
 import ./views/ribbons { Ribbons }
+import ./views/roster { RosterTable }
 
 view Page() {
   <div class="page">
@@ -22,6 +23,7 @@ view Page() {
       </section>
       <Controls/>
       <Charters/>
+      <RosterTable/>
     </main>
     <toasts.ToastList/>
     <tooltips.Tooltips/>

@@ -4,7 +4,7 @@ import widgets/toasts
 import ./rules/assembly
 import ./rules/charter { Blend, Charter, Majority }
 import ./rules/game { Heads }
-import ./rules/founders
+import ./rules/founders { Roster }
 import ./rules/example
 import ./rules/plan { Plan }
 
@@ -68,4 +68,13 @@ pub fn use_charter(chosen: Charter) {
 
 pub fn delete_charter(name: Str) {
   change_with_undo("Deleted “{name}”.", it => it.charters.retain(other => other.name != name))
+}
+
+pub fn set_roster(people: Roster, message: Str) {
+  change_with_undo(message, it => it.set_roster(people))
+}
+
+pub fn remove_founder(name: Str) {
+  rest = Roster.of(@roster.filter(person => person.name != name)) else return
+  set_roster(rest, "Removed {name}.")
 }

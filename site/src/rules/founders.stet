@@ -39,6 +39,19 @@ pub fn problem_with(people: [Founder]) -> Text? {
   none
 }
 
+// The person takes the place of the one called `replacing`, or goes last if there's no such
+// founder.
+pub fn with_person(people: [Founder], person: Founder, replacing: Str) -> List<Founder> {
+  var changed = people.list()
+  if people.find_where(other => other.name == replacing) is some(at) {
+    changed[at] = person
+  } else {
+    changed.push(person)
+  }
+
+  changed
+}
+
 pub fn is_same_name(a: Str, b: Str) -> Bool { unicode.name_key(a) == unicode.name_key(b) }
 
 pub fn Founder.works_for(self, employer: Str) -> Bool {

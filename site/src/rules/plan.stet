@@ -22,3 +22,9 @@ pub fn Plan.save_charter(edit self, name: Str) {
     @charters.insert(0, saved)
   }
 }
+
+// A bloc that has lost its people is forgotten, so that it doesn't come back unasked.
+pub fn Plan.set_roster(edit self, roster: Roster) {
+  @roster = roster
+  @together.retain(employer => founders.staff_size(roster, employer) > 1)
+}

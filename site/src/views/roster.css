@@ -1,0 +1,1 @@
+.employer { display: inline-flex; align-items: center; gap: 0.45rem; }

@@ -1,0 +1,129 @@
+// The table of founders: what each has contributed, and the weight and power that come of it.
+import fields
+import icons { Icon }
+import extra/data_table { column }
+import ../rules/founders { Founder }
+import ../rules/game { max_voters }
+import ../rules/share { Share }
+import ../rules/weights
+import ../state
+import ./founder_form { FounderForm }
+
+// A bloc's members have no count or power of their own.
+data Line {
+  name: Text,
+  employer: Text,
+  hours: Int,
+  dollars: Int,
+  weight: Share,
+  decisive: Int?,
+  power: Share?,
+}
+
+Line is fields.Fields
+
+type Editing = newcomer | founder(Founder)
+
+live lines = {
+  own = weights.of(state.roster, state.rules.blend)
+  List.filled_by(own.size, at => {
+    (person, seat) = (state.roster[at], state.current.seats[state.current.seat_of(at)])
+    Line {
+      name: person.name,
+      employer: person.employer,
+      hours: person.hours,
+      dollars: person.dollars,
+      weight: share.of(own[at], state.current.total_weight),
+      decisive: if seat.is_bloc() { none } else { seat.power.decisive },
+      power: if seat.is_bloc() { none } else { seat.power.index },
+    }
+  })
+}
+
+pub view RosterTable() {
+  var editing: Editing? = none
+  live columns = [
+    column("name", "Name"),
+    column("employer", "Employer"),
+    column("hours", "Hours"),
+    column("dollars", "Money"),
+    column("weight", "Weight"),
+    column("decisive", "Decisive in"),
+    column("power", "Power"),
+    data_table.actions_column("Edit or remove", width: 96),
+  ]
+  live table = data_table.table(@lines, line => line.name, @columns)
+  live is_full = state.roster.size == max_voters
+
+  fn edit_founder(name: Str) {
+    @editing = :founder(state.roster.first_where(person => person.name == name) else return)
+  }
+
+  <section id="founders" class="panel">
+    <header>
+      <hgroup>
+        <h2>"The founders"</h2>
+        <p>
+          "Change anyone, or put in your own group of up to {max_voters}. It all stays in this browser."
+        </p>
+      </hgroup>
+      <div class="row">
+        <button disabled={@is_full} on.click={@editing = :newcomer}>
+          <Icon name={icons.user_plus}/>"Add a founder"
+        </button>
+        if @is_full { <small class="muted">"The group is full."</small> }
+      </div>
+    </header>
+    <data_table.Table table={@table} label="Founders">
+      view cell(line, field) {
+        if field == "actions" {
+          <RowButtons name={line.name} on.edit={edit_founder(line.name)}/>
+        } else {
+          <Cell line={line} field={field}/>
+        }
+      }
+    </data_table.Table>
+    match @editing {
+      some(:newcomer) => <FounderForm original={none} on.close={@editing = none}/>
+      some(:founder(person)) => <FounderForm original={person} on.close={@editing = none}/>
+      none => {}
+    }
+  </section>
+}
+
+view Cell(line: Line, field: Str) {
+  match field {
+    "name" => <strong>{line.name}</strong>
+    "employer" => <span class="employer tone-{state.tone_of(line.employer)}">
+      <span class="swatch"></span>
+      if line.employer.is_empty() {
+        <span class="muted">"Independent"</span>
+      } else {
+        {line.employer}
+      }
+    </span>
+    "hours" => "{line.hours.with_commas()}"
+    "dollars" => "${line.dollars.with_commas()}"
+    "weight" => "{share.text(line.weight)}"
+    "decisive" => if line.decisive is some(count) { {count.with_commas()} } else { "–" }
+    else => if line.power is some(power) {
+      {share.text(power)}
+    } else {
+      <span class="muted">"in a bloc"</span>
+    }
+  }
+}
+
+view RowButtons(name: Str, on.edit) {
+  <button class="icon ghost small" aria-label="Edit {name}" on.click={on.edit()}>
+    <Icon name={icons.pencil}/>
+  </button>
+  <button
+    class="icon ghost small"
+    aria-label="Remove {name}"
+    disabled={state.roster.size == 1}
+    on.click={state.remove_founder(name)}
+  >
+    <Icon name={icons.trash}/>
+  </button>
+}

@@ -1,0 +1,93 @@
+import test_tabs { BrowserTab, css, open_tab }
+import ../helpers { open_with, quartet, ribbon_labels }
+
+with test_tabs
+
+fn column_texts(tab: BrowserTab, number: Int) -> List<Text> {
+  tab.texts(css("#founders tbody td:nth-child({number})"))
+}
+
+fn add(tab: BrowserTab, name: Str, dollars: Str = "") {
+  tab.click("Add a founder")
+  tab.type("Name", name)
+  tab.type("Dollars given", dollars)
+  tab.click("Save founder")
+}
+
+test "the table has each founder's contributions, weight, count and power" {
+  tab = open_with(quartet())
+  expect List.filled_by(7, at => column_texts(tab, at + 1).join(" ")) == [
+    "Cal Ann Dot Bob",
+    "Acme Independent Independent Acme",
+    "30 10 40 20",
+    "$200 $400 $100 $300",
+    "20.0% 40.0% 10.0% 30.0%",
+    "3 5 1 3",
+    "25.0% 41.7% 8.3% 25.0%",
+  ]
+}
+
+test "a bloc's members keep their weights, and show no power of their own" {
+  tab = open_with(quartet())
+  tab.click("Acme votes together")
+  expect column_texts(tab, 5) == ["20.0%", "40.0%", "10.0%", "30.0%"]
+  expect column_texts(tab, 7) == ["in a bloc", "20.0%", "20.0%", "in a bloc"]
+}
+
+test "a newcomer changes everyone's power" {
+  tab = open_with(quartet())
+  add(tab, " Eve ", "3000")
+  expect ribbon_labels(tab)[..2] == ["Eve 75.0% 100%", "Ann 10.0% 0%"]
+}
+
+test "an edit keeps the founder's place, and can bring them into a bloc" {
+  tab = open_with(quartet())
+  tab.click("Acme votes together")
+  tab.click("Edit Dot")
+  expect tab.value("Hours of work") == "40"
+  tab.type("Name", "Dorothy")
+  tab.type(css("dialog [role=combobox]"), "acme")
+  tab.press("tab")
+  tab.click("Save founder")
+  expect column_texts(tab, 1) == ["Cal", "Ann", "Dorothy", "Bob"]
+  expect ribbon_labels(tab) == ["Acme bloc 60.0% 100%", "Ann 40.0% 0%"]
+}
+
+test "a mistake keeps the form open, and canceling saves nothing" {
+  tab = open_with(quartet())
+  add(tab, "")
+  expect tab.is_visible("Everyone needs a name.")
+  tab.type("Name", "ann")
+  tab.click("Save founder")
+  expect tab.is_visible("There's already a founder called ann.")
+  tab.type("Name", "Eve")
+  tab.type("Dollars given", "-5")
+  tab.click("Save founder")
+  tab.click("Cancel")
+  expect ribbon_labels(tab).size == 4
+  tab.click("Add a founder")
+  expect tab.value("Name") == ""
+}
+
+test "the group stops at fourteen, even if another tab fills it while the form is open" {
+  (first, second) = (open_tab("/"), open_tab("/"))
+  add(first, "Thirteenth")
+  second.click("Add a founder")
+  second.type("Name", "Fifteenth")
+  add(first, "Fourteenth")
+  expect first.is_disabled("Add a founder")
+  expect first.has_text(css("#checked"), "All 16,384 possible coalitions")
+  second.click("Save founder")
+  expect second.is_visible("There's room for 14 founders, and no more.")
+}
+
+test "a removal can be undone, and the last founder can't be removed" {
+  tab = open_with(quartet())
+  tab.click("Acme votes together")
+  tab.click("Remove Bob")
+  expect ribbon_labels(tab) == ["Ann 57.1% 100%", "Cal 28.6% 0%", "Dot 14.3% 0%"]
+  tab.click("Undo")
+  expect ribbon_labels(tab)[0] == "Acme bloc 50.0% 60.0%"
+  for name in ["Ann", "Bob", "Cal"] { tab.click("Remove {name}") }
+  expect tab.is_disabled("Remove Dot")
+}
