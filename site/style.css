@@ -7,6 +7,9 @@
   --paper: light-dark(#f6f2ea, #161513);
   --sheet: light-dark(#fffdf9, #201e1b);
   --veto: light-dark(#b3261e, #ff8f85);
+  --passes: light-dark(#2c7150, #6fc79b);
+  --fails: light-dark(#ebe6db, #33302b);
+  --decides: light-dark(#7a2ea8, #d6a3ff);
   --glide: 0.25s ease-out;
 }
 

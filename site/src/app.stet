@@ -1,6 +1,7 @@
 import widgets/toasts
 import widgets/tooltips
 import ./views/charters { Charters }
+import ./views/coalitions { Coalitions }
 import ./views/controls { Controls }
 import ./views/findings { Findings }
 import ./views/ribbons { Ribbons }
@@ -22,6 +23,7 @@ view Page() {
         <Findings/>
       </section>
       <Controls/>
+      <Coalitions/>
       <Charters/>
       <RosterTable/>
     </main>

@@ -45,3 +45,5 @@ pub fn named(tab: BrowserTab) -> List<Text> { tab.texts(css(".findings .names"))
 
 // What the sliders say: the three parts of the blend, the majority and the head count.
 pub fn readings(tab: BrowserTab) -> List<Text> { tab.texts(css(".slider strong")) }
+
+pub fn switch_vote(tab: BrowserTab, name: Str) { tab.click(css(".vote .name", text: name)) }

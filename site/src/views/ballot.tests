@@ -1,0 +1,36 @@
+import test_tabs { css }
+import ../helpers { open_with, quartet, switch_vote }
+
+with test_tabs
+
+test "a trial vote shows its result, and who could change it" {
+  tab = open_with(quartet())
+  switch_vote(tab, "Bob")
+  expect tab.is_visible("The proposal passes.") and tab.is_visible("70.0% of the weight in favor")
+  expect tab.texts(css(".vote small")) == ["decisive", "30.0%", "decisive", "10.0%"]
+  switch_vote(tab, "Cal")
+  expect tab.is_visible("It fails: too little weight.")
+    and tab.is_visible("50.0% of the weight in favor")
+  expect tab.texts(css(".vote small")) == ["40.0%", "could pass it", "could pass it", "10.0%"]
+}
+
+test "a vote that has the weight can still fail the head count" {
+  tab = open_with(quartet())
+  tab.type("Head count", "3")
+  tab.click("All against")
+  expect tab.is_visible("It fails on both counts.")
+  switch_vote(tab, "Ann")
+  switch_vote(tab, "Bob")
+  expect tab.is_visible("It fails: too few people.") and tab.is_visible("2 people in favor")
+  expect tab.attribute(css(".met .fill"), "style") == "width: 70%;"
+  expect tab.attribute(css(".meter:not(.met) .line"), "style") == "left: 75%;"
+}
+
+test "a trial vote outlasts a bloc forming and a founder leaving" {
+  tab = open_with(quartet())
+  switch_vote(tab, "Bob")
+  tab.click("Acme votes together")
+  expect tab.texts(css(".vote[aria-pressed=false] .name")) == ["Acme bloc"]
+  tab.click("Remove Bob")
+  expect tab.is_visible("100% of the weight in favor")
+}
