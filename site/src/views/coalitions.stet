@@ -1,5 +1,6 @@
 // Shows where the index comes from.
 import ./ballot { Ballot }
+import ./coalition_map { CoalitionMap }
 
 pub view Coalitions() {
   <section id="coalitions" class="panel">
@@ -15,6 +16,7 @@ pub view Coalitions() {
     </header>
     <div class="halves">
       <Ballot/>
+      <CoalitionMap/>
     </div>
   </section>
 }
