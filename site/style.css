@@ -39,7 +39,7 @@ body { background: var(--paper); }
 .panel { padding: clamp(0.75rem, 2vw, 1.5rem); border: 1px solid var(--border); border-radius: 12px; background: var(--sheet); }
 
 .panel > header { display: grid; gap: 0.75rem; margin-bottom: 1.25rem; }
-.panel > header h2 { font-size: 1.6rem; }
+.panel > header h2 { font: 600 1.7rem / 1.2 var(--font-heading); }
 .panel > header p { max-width: 46rem; }
 
 .choices { --gap: 0.4rem; }

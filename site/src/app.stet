@@ -4,6 +4,7 @@ import ./views/charters { Charters }
 import ./views/coalitions { Coalitions }
 import ./views/controls { Controls }
 import ./views/findings { Findings }
+import ./views/majorities { Majorities }
 import ./views/ribbons { Ribbons }
 import ./views/roster { RosterTable }
 
@@ -24,6 +25,7 @@ view Page() {
       </section>
       <Controls/>
       <Coalitions/>
+      <Majorities/>
       <Charters/>
       <RosterTable/>
     </main>

@@ -25,6 +25,29 @@ pub table majority(needed: Majority) -> Text {
   :at_least(percent) => "{percent}%"
 }
 
+pub table short_majority(needed: Majority) -> Text {
+  :more_than_half    => ">½"
+  :two_thirds        => "⅔"
+  :at_least(percent) => "{percent}%"
+}
+
+// Each stretch is the first and last of a run of majorities that have no veto and no wasted vote.
+pub fn advice(stretches: [(Majority, Majority)]) -> Text {
+  if stretches.is_empty() {
+    return "With these weights and this head count, every majority gives someone a veto or leaves someone with no say."
+  }
+
+  ranges = stretches.map(((first, last)) => {
+    if first == last {
+      "of {majority(first)}"
+    } else {
+      "from {majority(first)} to {majority(last)}"
+    }
+  })
+
+  "Nobody has a veto and every vote matters with a majority {ranges.join(", or ")}."
+}
+
 // The rules as a charter would state them, for a group of this size.
 pub fn clause(rules: Rules, group_size: Size) -> Text {
   used = Basis.all.filter(basis => rules.blend.part(basis) > 0)
