@@ -5,10 +5,14 @@ import ./power { Power }
 
 pub data Stop { majority: Majority, powers: List<Power> }
 
+// The voters come heaviest first, as in an assembly.
 pub fn over_majorities(voters: [Voter], total_weight: Weight, heads_needed: Heads) -> List<Stop> {
+  // The count settles the last voter first, and can stop far sooner if that's the heaviest.
+  lightest_first = voters.reversed()
   majorities.map(majority => {
-    game = Game { voters, weight_needed: majority.weight_needed(total_weight), heads_needed }
-    Stop { majority, powers: power.measure(game) }
+    weight_needed = majority.weight_needed(total_weight)
+    game = Game { voters: copy lightest_first, weight_needed, heads_needed }
+    Stop { majority, powers: power.measure(game).reversed() }
   })
 }
 

@@ -53,6 +53,7 @@ pub view CoalitionMap() {
   </div>
 }
 
+// The vote buttons reach the same coalitions from the keyboard.
 view Squares(voter: Size) {
   live tried = @grid.square_of(trial.votes)
   live width = @grid.width()
@@ -68,8 +69,7 @@ view Squares(voter: Size) {
     <svg
       viewBox="0 0 {@width} {@height}"
       preserveAspectRatio="none"
-      role="img"
-      aria-label="A map of every coalition"
+      role="presentation"
       on.click={try_square(event)}
     >
       <path class="won" d={@grid.outline(voter, :won)}/>

@@ -49,9 +49,11 @@ pub view Majorities() {
   </section>
 }
 
+// The majority slider does the same from the keyboard.
 view Column(stop: Stop) {
   <div
     class="stop"
+    role="presentation"
     class.chosen={stop.majority == state.rules.majority}
     data-tip={summary(stop)}
     on.click={state.set_majority(stop.majority)}

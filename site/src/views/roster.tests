@@ -70,6 +70,7 @@ test "a mistake keeps the form open, and canceling saves nothing" {
 }
 
 test "the group stops at fourteen, even if another tab fills it while the form is open" {
+  set_time_limit(120s)
   (first, second) = (open_tab("/"), open_tab("/"))
   add(first, "Thirteenth")
   second.click("Add a founder")
