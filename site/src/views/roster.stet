@@ -8,6 +8,7 @@ import ../rules/share { Share }
 import ../rules/weights
 import ../state
 import ./founder_form { FounderForm }
+import ./list_form { ListForm }
 
 // A bloc's members have no count or power of their own.
 data Line {
@@ -22,7 +23,7 @@ data Line {
 
 Line is fields.Fields
 
-type Editing = newcomer | founder(Founder)
+type Editing = newcomer | founder(Founder) | everyone
 
 live lines = {
   own = weights.of(state.roster, state.rules.blend)
@@ -71,6 +72,9 @@ pub view RosterTable() {
         <button disabled={@is_full} on.click={@editing = :newcomer}>
           <Icon name={icons.user_plus}/>"Add a founder"
         </button>
+        <button on.click={@editing = :everyone}>
+          <Icon name={icons.clipboard_list}/>"Type or paste a list"
+        </button>
         if @is_full { <small class="muted">"The group is full."</small> }
       </div>
     </header>
@@ -86,6 +90,7 @@ pub view RosterTable() {
     match @editing {
       some(:newcomer) => <FounderForm original={none} on.close={@editing = none}/>
       some(:founder(person)) => <FounderForm original={person} on.close={@editing = none}/>
+      some(:everyone) => <ListForm on.close={@editing = none}/>
       none => {}
     }
   </section>

@@ -92,3 +92,17 @@ test "a removal can be undone, and the last founder can't be removed" {
   for name in ["Ann", "Bob", "Cal"] { tab.click("Remove {name}") }
   expect tab.is_disabled("Remove Dot")
 }
+
+test "a list replaces the whole group, once it has no mistakes" {
+  tab = open_with(quartet())
+  tab.click("Type or paste a list")
+  expect tab.value("Founders, one to a line").starts_with("Cal,Acme,30,200\nAnn,,10,400\n")
+  tab.type("Founders, one to a line", "Eve,,0,49\nFay,,0,49\nGus,,0,two")
+  tab.click("Use this list")
+  expect tab.is_visible("Line 3: “two” isn’t a whole number.")
+  tab.type("Founders, one to a line", "Eve,,0,49\nFay,,0,49\nGus,,0,2")
+  tab.click("Use this list")
+  expect ribbon_labels(tab) == ["Eve 49.0% 33.3%", "Fay 49.0% 33.3%", "Gus 2.0% 33.3%"]
+  tab.click("Undo")
+  expect column_texts(tab, 1) == ["Cal", "Ann", "Dot", "Bob"]
+}

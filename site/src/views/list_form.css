@@ -1,0 +1,1 @@
+textarea { min-height: 12rem; max-height: 50dvh; font-family: ui-monospace, monospace; }
