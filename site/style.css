@@ -31,11 +31,6 @@ body { background: var(--paper); }
 
 .page { max-width: 86rem; margin-inline: auto; padding: 1.5rem clamp(0.75rem, 3vw, 2rem) 4rem; }
 
-.masthead { display: flex; flex-wrap: wrap; align-items: end; justify-content: space-between; gap: 1rem; margin-bottom: 1.25rem; }
-.masthead h1 { font-size: clamp(1.9rem, 4vw, 2.6rem); line-height: 1.1; }
-.masthead em { color: var(--primary-text); }
-.masthead p { font-size: 1rem; }
-
 .panel { padding: clamp(0.75rem, 2vw, 1.5rem); border: 1px solid var(--border); border-radius: 12px; background: var(--sheet); }
 
 .panel > header { display: grid; gap: 0.75rem; margin-bottom: 1.25rem; }

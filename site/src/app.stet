@@ -1,23 +1,22 @@
+import site
+import widgets/dialog
 import widgets/toasts
 import widgets/tooltips
+import ./sharing { SharedPlanQuestion }
 import ./views/charters { Charters }
 import ./views/coalitions { Coalitions }
 import ./views/controls { Controls }
 import ./views/findings { Findings }
 import ./views/majorities { Majorities }
+import ./views/masthead { Masthead }
 import ./views/ribbons { Ribbons }
 import ./views/roster { RosterTable }
 
+const config = site.Config { base: "./" }
+
 view Page() {
   <div class="page">
-    <header class="masthead">
-      <hgroup>
-        <h1>"Votes and " <em>"Real Power"</em></h1>
-        <p>
-          "A share of the votes isn’t a share of the say. Draft your community’s voting rules, and see who could really change a result."
-        </p>
-      </hgroup>
-    </header>
+    <Masthead/>
     <main>
       <section class="overview panel" aria-label="Weight and power">
         <Ribbons/>
@@ -29,6 +28,8 @@ view Page() {
       <Charters/>
       <RosterTable/>
     </main>
+    <dialog.ConfirmDialog/>
+    <SharedPlanQuestion/>
     <toasts.ToastList/>
     <tooltips.Tooltips/>
   </div>

@@ -47,3 +47,8 @@ pub fn named(tab: BrowserTab) -> List<Text> { tab.texts(css(".findings .names"))
 pub fn readings(tab: BrowserTab) -> List<Text> { tab.texts(css(".slider strong")) }
 
 pub fn switch_vote(tab: BrowserTab, name: Str) { tab.click(css(".vote .name", text: name)) }
+
+pub fn save_as(tab: BrowserTab, name: Str) {
+  tab.type("Charter’s name", name)
+  tab.press("enter")
+}

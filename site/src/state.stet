@@ -10,6 +10,7 @@ import ./rules/plan { Plan }
 
 live saved = storage.slot("plan", example.start(), on.outside_change: offer_undo.stop())
 
+pub live whole_plan = @saved.value
 pub live roster = @saved.value.roster
 pub live rules = @saved.value.rules
 pub live together = @saved.value.together
@@ -77,4 +78,12 @@ pub fn set_roster(people: Roster, message: Str) {
 pub fn remove_founder(name: Str) {
   rest = Roster.of(@roster.filter(person => person.name != name)) else return
   set_roster(rest, "Removed {name}.")
+}
+
+pub fn adopt(shared: Plan) {
+  change_with_undo("Opened the shared plan.", it => it.adopt(shared))
+}
+
+pub fn start_over() {
+  change_with_undo("Started over.", it => it = example.start())
 }

@@ -28,3 +28,23 @@ pub fn Plan.set_roster(edit self, roster: Roster) {
   @roster = roster
   @together.retain(employer => founders.staff_size(roster, employer) > 1)
 }
+
+// Takes on someone else's plan, without losing a charter from either.
+pub fn Plan.adopt(edit self, shared: Plan) {
+  @roster = shared.roster
+  @rules = shared.rules
+  @together = shared.together
+  for theirs in reverse shared.charters { @add_beside_others(theirs) }
+}
+
+// A charter is numbered if its name is taken by one that has other rules.
+fn Plan.add_beside_others(edit self, theirs: Charter) {
+  var name = theirs.name, number = 1
+  while @charters.find_where(own => founders.is_same_name(own.name, name)) is some(at) {
+    if @charters[at].rules == theirs.rules { return }
+    number += 1
+    name = "{theirs.name} ({number})"
+  }
+
+  @charters.insert(0, Charter { ..theirs, name })
+}

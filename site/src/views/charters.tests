@@ -1,14 +1,9 @@
 import test_tabs { BrowserTab, css, open_tab }
-import ../helpers { open_with, quartet, readings }
+import ../helpers { open_with, quartet, readings, save_as }
 
 with test_tabs
 
 fn saved_names(tab: BrowserTab) -> List<Text> { tab.texts(css(".saved h3 .title")) }
-
-fn save_as(tab: BrowserTab, name: Str) {
-  tab.type("Charter’s name", name)
-  tab.press("enter")
-}
 
 test "a saved charter shows what colleagues gain by voting together" {
   tab = open_with(quartet())

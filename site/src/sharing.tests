@@ -1,0 +1,56 @@
+import test_tabs { css, open_tab }
+import ./helpers { open_with, quartet, readings, ribbon_labels, save_as }
+
+with test_tabs
+
+// The quartet as a bloc, with a head count and a charter whose name needs escaping.
+fn shared_address() -> Text {
+  tab = open_with(quartet())
+  tab.click("Acme votes together")
+  tab.type("Head count", "2")
+  save_as(tab, "50% & “more” #1")
+  tab.click("Copy link")
+  link = tab.copied() else panic("nothing was copied")
+  (_, fragment) = link.cut('#')
+  "/#{fragment else ""}"
+}
+
+test "a link opens the same plan in another browser, and only once" {
+  friend = open_tab(shared_address(), browser: "friend")
+  expect ribbon_labels(friend)[0] == "Acme bloc 50.0% 60.0%"
+  expect friend.texts(css(".saved .title"))[0] == "50% & “more” #1"
+  friend.type("Head count", "4")
+  friend.reload()
+  expect readings(friend)[4] == "4 of 4 people" and not friend.is_visible("Open it")
+}
+
+test "a link asks before it replaces someone's work, and keeps their charters" {
+  address = shared_address()
+  friend = open_tab("/", browser: "friend")
+  save_as(friend, "50% & “more” #1")
+  friend.visit(address)
+  friend.click("Cancel")
+  expect ribbon_labels(friend).size == 12
+  friend.visit(address)
+  friend.click("Open it")
+  expect ribbon_labels(friend).size == 3
+  expect friend.texts(css(".saved .title"))[..2] == ["50% & “more” #1 (2)", "50% & “more” #1"]
+}
+
+test "a damaged link changes nothing" {
+  tab = open_tab(shared_address().first_bytes(90), browser: "friend")
+  expect tab.is_visible("That link is damaged or cut short, so nothing was changed.")
+  expect ribbon_labels(tab).size == 12
+}
+
+test "starting over asks first, and can be undone" {
+  tab = open_with(quartet())
+  tab.click("Start over")
+  tab.click("Cancel")
+  expect ribbon_labels(tab).size == 4
+  tab.click("Start over")
+  tab.click("Use the example")
+  expect ribbon_labels(tab).size == 12
+  tab.click("Undo")
+  expect ribbon_labels(tab).size == 4
+}
