@@ -1,5 +1,5 @@
 // The controls for the rules, which stay in view beside whatever they change.
-import ../rules/charter { Basis, majorities }
+import ../rules/charter { Basis, Percent, majorities }
 import ../rules/founders
 import ../state
 import ../wording
@@ -46,14 +46,22 @@ view Slider(label: Str, reading: Str, position: Int, last: Int, on.slide: Int) {
 }
 
 view BlendSlider(basis: Basis) {
+  var start = state.rules.blend
   live percent = state.rules.blend.part(basis)
+
+  // Each step of a drag is worked out from where it started, or rounding would add up and change
+  // the proportion of the other two parts. It starts afresh if something else has set the blend.
+  fn slide_to(target: Percent) {
+    if @start.with_part(basis, @percent) != state.rules.blend { @start = state.rules.blend }
+    state.set_blend(@start.with_part(basis, target))
+  }
 
   <Slider
     label={basis.label}
     reading="{@percent}%"
     position={@percent}
     last={100}
-    on.slide={state.set_blend(state.rules.blend.with_part(basis, value))}
+    on.slide={slide_to(value)}
   />
 }
 

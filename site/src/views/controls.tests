@@ -1,5 +1,6 @@
 import test_tabs { css, open_tab }
 import ../helpers { named, open_with, quartet, readings, ribbon_labels }
+import ../rules/charter { Blend }
 
 with test_tabs
 
@@ -60,4 +61,18 @@ test "changes outlast a reload, and two tabs keep each other's" {
   first.reload()
   expect readings(first) == ["0%", "0%", "100%", "75%", "2 of 4 people"]
   expect readings(second) == readings(first)
+}
+
+test "dragging one slider step by step, even to the end and back, keeps the others' proportion" {
+  var start = quartet()
+  start.rules.blend = Blend { equal: 20, work: 60, money: 20 }
+  tab = open_with(start)
+  for percent in 21..=40 { tab.type("Equal votes", "{percent}") }
+  expect readings(tab)[..3] == ["40%", "45%", "15%"]
+  tab.type("Equal votes", "100")
+  tab.type("Equal votes", "20")
+  expect readings(tab)[..3] == ["20%", "60%", "20%"]
+  tab.type("Money given", "60")
+  tab.type("Equal votes", "40")
+  expect readings(tab)[..3] == ["40%", "20%", "40%"]
 }
