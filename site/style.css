@@ -31,7 +31,7 @@ body { background: var(--paper); }
 
 .page { max-width: 86rem; margin-inline: auto; padding: 1.5rem clamp(0.75rem, 3vw, 2rem) 4rem; }
 
-.panel { padding: clamp(0.75rem, 2vw, 1.5rem); border: 1px solid var(--border); border-radius: 12px; background: var(--sheet); }
+.panel { --background: var(--sheet); scroll-margin-top: 0.75rem; padding: clamp(0.75rem, 2vw, 1.5rem); border: 1px solid var(--border); border-radius: 12px; background: var(--sheet); }
 
 .panel > header { display: grid; gap: 0.75rem; margin-bottom: 1.25rem; }
 .panel > header h2 { font: 600 1.7rem / 1.2 var(--font-heading); }

@@ -9,6 +9,7 @@ import ./views/controls { Controls }
 import ./views/findings { Findings }
 import ./views/majorities { Majorities }
 import ./views/masthead { Masthead }
+import ./views/method { Method }
 import ./views/ribbons { Ribbons }
 import ./views/roster { RosterTable }
 
@@ -27,6 +28,7 @@ view Page() {
       <Majorities/>
       <Charters/>
       <RosterTable/>
+      <Method/>
     </main>
     <dialog.ConfirmDialog/>
     <SharedPlanQuestion/>

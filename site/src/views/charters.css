@@ -5,7 +5,7 @@ li.draft { border-radius: 8px; background: var(--paper); }
 li.saved + li.saved { border-top: 1px solid var(--border); }
 
 .about { display: grid; gap: 0.4rem; align-content: start; }
-h3 { margin: 0; font-size: 1.15rem; overflow-wrap: anywhere; }
+h3 { margin: 0; font: 600 1.2rem / 1.25 var(--font-heading); overflow-wrap: anywhere; }
 .badge { margin-left: 0.5rem; font-family: var(--font-sans); letter-spacing: 0; vertical-align: middle; }
 .clause { margin: 0; color: var(--muted-foreground); font-size: 0.85rem; }
 

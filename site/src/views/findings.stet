@@ -38,6 +38,9 @@ pub view Findings() {
       </p>
     </section>
     <Mismatch/>
+    <p class="why">
+      "Real power is how often a vote changes the result, compared with everyone else’s. Colors mark shared employers."
+    </p>
     <p id="checked" class="why">
       "All {state.current.coalition_count().with_commas()} possible coalitions are counted, and {@winning.with_commas()} of them can pass a proposal."
     </p>

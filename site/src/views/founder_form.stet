@@ -50,10 +50,19 @@ pub view FounderForm(original: Founder?, on.close) {
         </Combobox>
       </label>
       <label>
-        "Hours of work" <input inputmode="numeric" placeholder="0" value={edit @hours}/>
+        "Hours of work"
+        <input aria-label="Hours of work" inputmode="numeric" placeholder="0" value={edit @hours}/>
+        <small>"A whole number, up to {founders.max_hours.with_commas()}."</small>
       </label>
       <label>
-        "Dollars given" <input inputmode="numeric" placeholder="0" value={edit @dollars}/>
+        "Dollars given"
+        <input
+          aria-label="Dollars given"
+          inputmode="numeric"
+          placeholder="0"
+          value={edit @dollars}
+        />
+        <small>"A whole number, up to {founders.max_dollars.with_commas()}."</small>
       </label>
       if @problem is some(problem) { <p class="alert danger" role="alert">{problem}</p> }
       <footer>

@@ -5,7 +5,7 @@ figcaption span { display: grid; width: var(--right); padding-inline: 0.6rem; }
 figcaption span:first-child { width: var(--left); text-align: right; }
 figcaption small { color: var(--muted-foreground); }
 
-ol { position: relative; margin: 0; padding: 0; list-style: none; }
+ol { position: relative; contain: layout size; margin: 0; padding: 0; list-style: none; }
 
 /* Each voter's row covers the whole picture, so only its parts may catch the pointer. */
 li { position: absolute; inset: 0; margin: 0; pointer-events: none; transition: opacity 0.15s; }
