@@ -1,4 +1,5 @@
 import test_tabs { css, open_tab }
+import ./rules/founders { Founder }
 import ./helpers { named, open_with, quartet, ribbon_labels }
 
 with test_tabs
@@ -47,4 +48,19 @@ test "a founder who's alone holds all the power" {
   expect ribbon_labels(tab) == ["Cal 100% 100%"]
   expect tab.is_visible("Cal can also pass any proposal alone.")
   expect tab.is_visible("Everyone’s power is within a point of their weight.")
+}
+
+test "the page fits a phone, even with the longest names" {
+  var start = quartet()
+  start.roster = List.filled_by(6, at => Founder {
+    name: "{"W".repeat(23)}{at}",
+    employer: "M".repeat(24),
+    hours: 20_000,
+    dollars: 200_000 * at,
+  })
+
+  tab = open_with(start)
+  tab.resize(360, 740)
+  expect not tab.overflows_horizontally(css("html"))
+  expect tab.texts(css(".glance dd")) == ["nobody", "{"W".repeat(23)}0"]
 }

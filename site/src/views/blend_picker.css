@@ -6,3 +6,8 @@ svg { width: 100%; max-width: 20rem; margin-inline: auto; overflow: visible; cur
 
 text { fill: var(--muted-foreground); font-size: 12px; font-weight: 600; }
 circle { fill: var(--primary-text); stroke: var(--sheet); stroke-width: 2.5; cursor: grab; }
+
+/* On a phone it would catch fingers that only mean to scroll. */
+@media (max-width: 40rem) {
+  svg { display: none; }
+}

@@ -12,7 +12,10 @@ legend { margin-bottom: 0.4rem; padding: 0; font: 600 1.1rem var(--font-heading)
 .bloc .employer { overflow: hidden; text-overflow: ellipsis; white-space: nowrap; }
 .bloc small { flex: none; margin-left: auto; }
 
+.glance { display: grid; gap: 0.35rem; padding: 0.75rem; border-radius: 8px; background: var(--paper); }
+
 /* On a wide screen the controls stay in view while the page scrolls. */
 @media (min-width: 56.01rem) {
   .controls { position: sticky; top: 0.75rem; max-height: calc(100dvh - 1.5rem); overflow-y: auto; }
+  .glance { display: none; }
 }

@@ -4,9 +4,10 @@ import ../rules/founders
 import ../state
 import ../wording
 import ./blend_picker { BlendPicker }
+import ./outcomes { PowerSummary }
 
 pub view Controls() {
-  <aside class="controls panel" aria-label="The rules">
+  <aside id="rules" class="controls panel" aria-label="The rules">
     <fieldset>
       <legend>"Blend the weights"</legend>
       <BlendPicker/>
@@ -26,6 +27,11 @@ pub view Controls() {
         <small class="muted">"No two founders have the same employer."</small>
       }
     </fieldset>
+    // On a narrow screen the main picture is out of sight, so the result is repeated here.
+    <div class="glance">
+      <strong>"Real power under these rules"</strong>
+      <PowerSummary of={state.current} featured=""/>
+    </div>
   </aside>
 }
 

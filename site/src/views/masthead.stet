@@ -33,6 +33,7 @@ pub view Masthead() {
       <button on.click={sharing.copy_link()}><Icon name={icons.link}/>"Copy link"</button>
     </div>
     <nav aria-label="On this page">
+      <a class="narrow-only" href="#rules">"Change the rules"</a>
       <a href="#coalitions">"Try a vote"</a>
       <a href="#majorities">"Every majority"</a>
       <a href="#charters">"Charters and blocs"</a>

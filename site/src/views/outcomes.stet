@@ -1,5 +1,5 @@
 // Two bars of who holds the power under some rules: with colleagues apart, and together.
-import ../rules/assembly { Seat }
+import ../rules/assembly { Assembly, Seat }
 import ../rules/charter { Rules }
 import ../rules/findings
 import ../rules/founders
@@ -31,26 +31,31 @@ view Figures(outcome: Outcome, employer: Str) {
       " of the power, on {share.text(outcome.weight)} of the weight"
     </p>
   }
+  <PowerSummary of={outcome.assembly} featured={employer}/>
+}
+
+// The featured employer's people come first and stand out. If it's empty, everyone does.
+pub view PowerSummary(of: Assembly, featured: Str) {
+  seats = of.seats.sorted_by(seat => not is_featured(seat, featured))
+
   <div class="power-bar" aria-hidden="true">
-    for seat in staff_first(outcome.assembly.seats, employer)
-        if seat.power.index > 0
-        key seat.members[0] {
+    for seat in seats if seat.power.index > 0 key seat.members[0] {
       <span
         class="tone-{state.tone_of(seat.employer)}"
-        class.staff={founders.is_same_name(seat.employer, employer)}
+        class.staff={is_featured(seat, featured)}
         style.width="{share.percent(seat.power.index)}%"
         data-tip="{seat.name}: {share.text(seat.power.index)}"
       ></span>
     }
   </div>
   <dl>
-    <Named label="Veto" seats={findings.blockers(outcome.assembly)}/>
-    <Named label="No say" seats={findings.powerless(outcome.assembly)}/>
+    <Named label="Veto" seats={findings.blockers(of)}/>
+    <Named label="No say" seats={findings.powerless(of)}/>
   </dl>
 }
 
-fn staff_first(seats: [Seat], employer: Str) -> List<Seat> {
-  seats.sorted_by(seat => not founders.is_same_name(seat.employer, employer))
+fn is_featured(seat: Seat, employer: Str) -> Bool {
+  employer.is_empty() or founders.is_same_name(seat.employer, employer)
 }
 
 view Named(label: Str, seats: [Seat]) {

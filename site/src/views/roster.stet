@@ -44,12 +44,12 @@ live lines = {
 pub view RosterTable() {
   var editing: Editing? = none
   live columns = [
-    column("name", "Name"),
-    column("employer", "Employer"),
-    column("hours", "Hours"),
-    column("dollars", "Money"),
+    column("name", "Name", cell_class: "wrap"),
+    column("employer", "Employer", cell_class: "wrap"),
+    column("hours", "Hours", cell_class: "wide-only"),
+    column("dollars", "Money", cell_class: "wide-only"),
     column("weight", "Weight"),
-    column("decisive", "Decisive in"),
+    column("decisive", "Decisive in", cell_class: "wide-only"),
     column("power", "Power"),
     data_table.actions_column("Edit or remove", width: 96),
   ]
@@ -78,7 +78,7 @@ pub view RosterTable() {
         if @is_full { <small class="muted">"The group is full."</small> }
       </div>
     </header>
-    <data_table.Table table={@table} label="Founders">
+    <data_table.Table table={@table} label="Founders" class="in-pane">
       view cell(line, field) {
         if field == "actions" {
           <RowButtons name={line.name} on.edit={edit_founder(line.name)}/>
@@ -120,15 +120,17 @@ view Cell(line: Line, field: Str) {
 }
 
 view RowButtons(name: Str, on.edit) {
-  <button class="icon ghost small" aria-label="Edit {name}" on.click={on.edit()}>
-    <Icon name={icons.pencil}/>
-  </button>
-  <button
-    class="icon ghost small"
-    aria-label="Remove {name}"
-    disabled={state.roster.size == 1}
-    on.click={state.remove_founder(name)}
-  >
-    <Icon name={icons.trash}/>
-  </button>
+  <span class="row-buttons">
+    <button class="icon ghost small" aria-label="Edit {name}" on.click={on.edit()}>
+      <Icon name={icons.pencil}/>
+    </button>
+    <button
+      class="icon ghost small"
+      aria-label="Remove {name}"
+      disabled={state.roster.size == 1}
+      on.click={state.remove_founder(name)}
+    >
+      <Icon name={icons.trash}/>
+    </button>
+  </span>
 }
