@@ -3,6 +3,7 @@ import widgets/dialog
 import widgets/toasts
 import widgets/tooltips
 import ./sharing { SharedPlanQuestion }
+import ./state
 import ./views/charters { Charters }
 import ./views/coalitions { Coalitions }
 import ./views/controls { Controls }
@@ -18,6 +19,11 @@ const config = site.Config { base: "./" }
 view Page() {
   <div class="page">
     <Masthead/>
+    if state.is_unreadable {
+      <p class="alert warning" role="alert">
+        "What was saved in this browser couldn’t be read, so this is the example."
+      </p>
+    }
     <main>
       <section class="overview panel" aria-label="Weight and power">
         <Ribbons/>

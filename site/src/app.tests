@@ -1,3 +1,4 @@
+import json
 import test_tabs { css, open_tab }
 import ./rules/founders { Founder }
 import ./helpers { named, open_with, quartet, ribbon_labels }
@@ -63,4 +64,16 @@ test "the page fits a phone, even with the longest names" {
   tab.resize(360, 740)
   expect not tab.overflows_horizontally(css("html"))
   expect tab.texts(css(".glance dd")) == ["nobody", "{"W".repeat(23)}0"]
+}
+
+test "a saved plan that breaks a rule is set aside, and the page says so" {
+  tab = open_tab("/")
+  tab.store(:local, "plan", json.encode(quartet()).replace(`"money":100`, `"money":90`))
+  tab.reload()
+  expect tab.has_text(css(".alert"), "couldn’t be read") and named(tab)[0] == "Marta"
+}
+
+test "no run of presses and entries makes the page panic" {
+  set_time_limit(3m)
+  open_with(quartet()).run_random_steps(150)
 }

@@ -10,6 +10,7 @@ import ./rules/plan { Plan }
 
 live saved = storage.slot("plan", example.start(), on.outside_change: offer_undo.stop())
 
+pub live is_unreadable = @saved.is_unreadable
 pub live whole_plan = @saved.value
 pub live roster = @saved.value.roster
 pub live rules = @saved.value.rules

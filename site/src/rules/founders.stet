@@ -26,7 +26,7 @@ pub fn problem_with(people: [Founder]) -> Text? {
   }
 
   for at, person in people {
-    if unicode.trim(person.name).is_empty() { return "Everyone needs a name." }
+    if is_same_name(person.name, "") { return "Everyone needs a name." }
     if max(person.name.char_count(), person.employer.char_count()) > max_name_length {
       return "A name can have up to {max_name_length} characters."
     }
@@ -54,15 +54,16 @@ pub fn with_person(people: [Founder], person: Founder, replacing: Str) -> List<F
 
 pub fn is_same_name(a: Str, b: Str) -> Bool { unicode.name_key(a) == unicode.name_key(b) }
 
+// Forms trim what's typed, but a link can hold an employer that's only spaces.
 pub fn Founder.works_for(self, employer: Str) -> Bool {
-  not @employer.is_empty() and is_same_name(@employer, employer)
+  not is_same_name(@employer, "") and is_same_name(@employer, employer)
 }
 
 // Each employer once, as it was first spelled.
 pub fn employers(people: [Founder]) -> List<Text> {
   var found = List<Text>()
   for person in people {
-    if not person.employer.is_empty() and not found.any(known => person.works_for(known)) {
+    if person.works_for(person.employer) and not found.any(known => person.works_for(known)) {
       found.push(person.employer)
     }
   }

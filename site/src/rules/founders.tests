@@ -22,3 +22,7 @@ test "an employer is the same however it's capitalized, and independents aren't 
   expect employers(people) == ["Acme", "Solo"]
   expect shared_employers(people) == ["Acme"]
 }
+
+test "spaces alone aren't an employer" {
+  expect employers([person("A", "\u{A0}"), person("B", " ")]).is_empty()
+}
