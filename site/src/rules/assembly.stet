@@ -116,9 +116,6 @@ fn seat_all(
   var seats = List<Seat>()
   for at, members in groups {
     invariant seats.size == at
-    invariant every done, seat in seats {
-      seat.members == groups[done] and shows(seat, game, done, total_weight)
-    }
 
     first = roster[members[0]]
     seats.push(Seat {
@@ -146,9 +143,12 @@ proof fn shown_in_order(seats: [Seat], game: Game, total_weight: Int, a: Size, b
 
   (first, second) = (game.voters[a], game.voters[b])
   if first.weight < second.weight {
+    // A lighter voter can't be shown as the heavier one.
     share.rounding_keeps_order(first.weight, second.weight, total_weight)
   } else if first.heads >= second.heads or game.heads_needed == 0 {
     banzhaf.more_is_never_less(game, a, b)
+
+    // Rounding can't then reverse the order of their counts.
     share.rounding_keeps_order(
       seats[b].power.decisive,
       seats[a].power.decisive,

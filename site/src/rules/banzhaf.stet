@@ -23,7 +23,6 @@ pub fn count_winning(game: Game) -> Int {
 
   proof ways_counts_wins(game)
   all = game.tally(List.filled(game.voters.size, true))
-  proof all_in_favor(game.voters, List.filled(game.voters.size, true))
   count_ways(
     game.voters, game.voters.size, game.weight_needed, game.heads_needed, all.weight, all.heads,
   )
@@ -38,9 +37,6 @@ pub fn count_decisive(game: Game) -> List<Int> {
   winning = count_winning(game)
   var counts = List<Int>()
   for voter in 0..game.voters.size {
-    invariant counts.size == voter
-    invariant every at, count in counts { count == times_decisive(game, at) }
-
     var voters = game.voters
     voters[voter] = Voter { weight: 0, heads: 0 }
     proof decisive_is_what_is_lost(game, voter)
@@ -110,12 +106,14 @@ pub proof fn more_is_never_less(game: Game, more: Size, less: Size) {
   if more != less {
     (size, weight, heads) = (game.voters.size, Int(game.weight_needed), Int(game.heads_needed))
     (larger, smaller) = (game.voters[more], game.voters[less])
+
+    // Each count is the same total, less what passes with that voter silenced. Splitting those on
+    // the other voter leaves a single term that differs, and it differs in the heavier one's favor.
     decisive_is_what_is_lost(game, more)
     decisive_is_what_is_lost(game, less)
     split_on_voter(silenced(game.voters, more), size, less, weight, heads)
     split_on_voter(silenced(game.voters, less), size, more, weight, heads)
     others = silenced(silenced(game.voters, more), less)
-    prove others == silenced(silenced(game.voters, less), more)
     needing_less_is_easier(
       others,
       size,

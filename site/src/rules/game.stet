@@ -48,9 +48,6 @@ pub fn Game.tally(self, votes: [Bool]) -> Tally {
 
   var weight = 0, heads = 0
   for at, voter in @voters {
-    invariant weight == weight_in_favor(@voters, votes[..at])
-    invariant heads == heads_in_favor(@voters, votes[..at])
-
     if votes[at] {
       weight += voter.weight
       heads += voter.heads

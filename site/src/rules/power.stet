@@ -37,7 +37,6 @@ pub fn measure(game: Game) -> List<Power> {
   claim every voter, power in result { describes(power, game, voter) }
 
   counts = banzhaf.count_decisive(game)
-  prove counts == range_list(0, game.voters.size).map(voter => times_decisive(game, voter))
   total = counts.sum()
   var powers = List<Power>()
   for voter, decisive in counts {
@@ -56,7 +55,6 @@ pub fn measure(game: Game) -> List<Power> {
   powers
 }
 
-// If all the others together can't pass a proposal, then no fewer of them can.
 fn blocks_alone(game: Game, voter: Size) -> Bool {
   require voter < game.voters.size
   claim result == every votes in coalitions(game.voters.size) {
@@ -65,6 +63,8 @@ fn blocks_alone(game: Game, voter: Size) -> Bool {
 
   all_others = List.filled_by(game.voters.size, at => at != voter)
   proof banzhaf.each_coalition_once(all_others)
+
+  // If all the others together can't pass a proposal, then no fewer of them can.
   prove every votes in coalitions(game.voters.size) {
     if not votes[voter] and wins(game, votes) { wins(game, all_others) }
   } by {
@@ -82,6 +82,8 @@ fn passes_alone(game: Game, voter: Size) -> Bool {
 
   alone = List.filled_by(game.voters.size, at => at == voter)
   proof banzhaf.each_coalition_once(alone)
+
+  // Whoever wins alone also wins in any company.
   prove every votes in coalitions(game.voters.size) {
     if votes[voter] and wins(game, alone) { wins(game, votes) }
   } by {

@@ -11,14 +11,6 @@ spec fn supplies(voters: [Voter], votes: [Bool], weight: Int, heads: Int) -> Boo
   weight_in_favor(voters, votes) >= weight and heads_in_favor(voters, votes) >= heads
 }
 
-proof fn all_in_favor(voters: [Voter], votes: [Bool]) {
-  require votes.size <= voters.size, every vote in votes { vote }
-  claim weight_in_favor(voters, votes) == voters[..votes.size].sum(voter => Int(voter.weight))
-  claim heads_in_favor(voters, votes) == voters[..votes.size].sum(voter => Int(voter.heads))
-
-  if votes.size > 0 { all_in_favor(voters, votes[..votes.size - 1]) }
-}
-
 proof fn certain_results(voters: [Voter], size: Int, weight: Int, heads: Int) {
   require 0 <= size <= voters.size
   claim if weight <= 0 and heads <= 0 { ways(voters, size, weight, heads) == 1 << size }
@@ -55,8 +47,6 @@ proof fn ways_counts_coalitions(voters: [Voter], size: Int, weight: Int, heads: 
 
     prove fewer.map(votes => votes + [false]).count(votes => supplies(voters, votes, weight, heads))
       == ways(voters, size - 1, weight, heads)
-    prove fewer.map(votes => votes + [true]).count(votes => supplies(voters, votes, weight, heads))
-      == ways(voters, size - 1, weight - last.weight, heads - last.heads)
   }
 }
 
