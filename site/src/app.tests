@@ -17,6 +17,19 @@ test "a ribbon starts as thick as the weight, and ends as thick as the power" {
     == "M0 9.5 C50 9.5 50 9.5 100 9.5 L100 186.3 C50 186.3 50 179.1 0 179.1 Z"
 }
 
+test "labels sit at the middle of their bands, and colleagues share a color" {
+  tab = open_with(quartet())
+  expect tab.attribute(css(".ribbons li:first-child .label.weight"), "style") == "top: 94.3px;"
+  expect tab.attribute(css(".ribbons li:first-child .label.power"), "style") == "top: 97.904px;"
+  expect tab.texts(css(".ribbons .tone-1 .name")) == ["Bob", "Cal"]
+}
+
+test "the widest gap can be a loss" {
+  tab = open_with(quartet())
+  tab.click("Acme votes together")
+  expect tab.texts(css("#mismatch p")) == ["Ann has 40.0% of the weight and 20.0% of the power."]
+}
+
 test "the example opens with a veto and two wasted votes" {
   tab = open_tab("/")
   expect ribbon_labels(tab)[0] == "Marta 33.6% 48.7%"
@@ -47,6 +60,7 @@ test "a founder who's alone holds all the power" {
   start.roster = start.roster[..1].list()
   tab = open_with(start)
   expect ribbon_labels(tab) == ["Cal 100% 100%"]
+  expect tab.texts(css(".ribbons .mark")) == ["rules alone"]
   expect tab.is_visible("Cal can also pass any proposal alone.")
   expect tab.is_visible("Everyone’s power is within a point of their weight.")
 }
@@ -63,6 +77,7 @@ test "the page fits a phone, even with the longest names" {
   tab = open_with(start)
   tab.resize(360, 740)
   expect not tab.overflows_horizontally(css("html"))
+  expect tab.count(css(".glance .staff")) == 5
   expect tab.texts(css(".glance dd")) == ["nobody", "{"W".repeat(23)}0"]
 }
 

@@ -35,6 +35,9 @@ test "a link asks before it replaces someone's work, and keeps their charters" {
   friend.click("Open it")
   expect ribbon_labels(friend).size == 3
   expect friend.texts(css(".saved .title"))[..2] == ["50% & “more” #1 (2)", "50% & “more” #1"]
+  friend.visit(address)
+  friend.click("Open it")
+  expect friend.count(css(".saved")) == 6
 }
 
 test "a damaged link changes nothing" {

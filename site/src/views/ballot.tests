@@ -22,6 +22,7 @@ test "a vote that has the weight can still fail the head count" {
   switch_vote(tab, "Ann")
   switch_vote(tab, "Bob")
   expect tab.is_visible("It fails: too few people.") and tab.is_visible("2 people in favor")
+  expect tab.attribute(css(".met .line"), "style") == "left: 50%;"
   expect tab.attribute(css(".met .fill"), "style") == "width: 70%;"
   expect tab.attribute(css(".meter:not(.met) .line"), "style") == "left: 75%;"
 }

@@ -17,6 +17,7 @@ test "a saved charter shows what colleagues gain by voting together" {
   expect tab.texts(css(".saved .apart dd")) == ["Ann", "nobody"]
   expect tab.texts(css(".saved .together dd")) == ["Acme bloc and Ann", "Dot"]
   expect tab.attribute(css(".saved .apart .staff:first-child"), "style") == "width: 30%;"
+  expect tab.attribute(css(".saved .apart .staff:nth-child(2)"), "style") == "width: 10%;"
   expect tab.texts(css(".saved .clause"))
     == ["Weight is 100% money. Passing takes at least 61% of it."]
   expect tab.texts(css(".draft .held strong")) == ["50.0%", "60.0%"]
@@ -81,4 +82,10 @@ test "Undo can't erase another tab's work" {
   expect first.is_visible("Undo")
   save_as(second, "Theirs")
   expect not first.is_visible("Undo") and saved_names(first)[0] == "Theirs"
+}
+
+test "a charter's head count is never stated as more people than there are" {
+  var start = quartet()
+  start.rules.head_count = 9
+  expect open_with(start).has_text(css(".draft .clause"), "and at least 4 people.")
 }

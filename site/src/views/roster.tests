@@ -106,3 +106,14 @@ test "a list replaces the whole group, once it has no mistakes" {
   tab.click("Undo")
   expect column_texts(tab, 1) == ["Cal", "Ann", "Dot", "Bob"]
 }
+
+test "a bloc that has lost its people doesn't come back unasked" {
+  tab = open_with(quartet())
+  tab.click("Acme votes together")
+  tab.click("Remove Bob")
+  tab.click("Edit Dot")
+  tab.type(css("dialog [role=combobox]"), "Acme")
+  tab.press("tab")
+  tab.click("Save founder")
+  expect not tab.is_checked("Acme votes together")
+}
