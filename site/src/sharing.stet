@@ -15,8 +15,9 @@ pub action copy_link() {
   skip if running
 
   fragment: Href = "#plan={json.encode(state.whole_plan)}"
-  (here, _) = router.url.cut('#')
-  if await Clipboard.write("{window.origin}{here}{fragment}") {
+  address = window.location.href
+  (here, _) = address.cut('#')
+  if await Clipboard.write("{here}{fragment}") {
     toasts.show("Copied a link to these founders, rules and charters.", kind: :success)
   } else {
     toasts.show("This browser wouldn’t copy the link.", kind: :error)
