@@ -66,7 +66,7 @@ pub fn convene(roster: Roster, rules: Rules, together: [Text]) -> Assembly {
   }
 
   claim every at, seat in result.seats {
-    result.game.voters[at].weight == weight_of(seat.members, own)
+    result.game.voters[at].weight == seat.members.sum(member => Int(own.get(member) else 0))
   }
 
   own_weights = weights.of(roster, rules.blend)

@@ -3,12 +3,14 @@ import ./assembly { Assembly, Seat }
 
 pub fn blockers(of: Assembly) -> List<Seat> {
   claim every seat in of.seats { result.has(seat) == seat.power.blocks_alone }
+  claim every seat in result { of.seats.has(seat) }
 
   of.seats.filter(seat => seat.power.blocks_alone)
 }
 
 pub fn powerless(of: Assembly) -> List<Seat> {
   claim every seat in of.seats { result.has(seat) == seat.power.never_matters }
+  claim every seat in result { of.seats.has(seat) }
 
   of.seats.filter(seat => seat.power.never_matters)
 }
