@@ -49,6 +49,17 @@ pub spec fn shows(seat: Seat, game: Game, voter: Int, total_weight: Int) -> Bool
     and power.describes(seat.power, game, voter)
 }
 
+// A person's seat has their own name and employer. A bloc's is named after its employer, as one of
+// its members spells it.
+pub spec fn is_named_for_members(seat: Seat, roster: [Founder]) -> Bool {
+  any member in seat.members {
+    member < roster.size
+      and seat.employer == roster[member].employer
+      and seat.name
+        == if seat.members.size == 1 { roster[member].name } else { "{seat.employer} bloc" }
+  }
+}
+
 // `together` names the employers whose people vote as one.
 pub fn convene(roster: Roster, rules: Rules, together: [Text]) -> Assembly {
   spec own = weights.of(roster, rules.blend)
@@ -68,6 +79,10 @@ pub fn convene(roster: Roster, rules: Rules, together: [Text]) -> Assembly {
   claim every at, seat in result.seats {
     result.game.voters[at].weight == seat.members.sum(member => Int(own.get(member) else 0))
   }
+
+  // Two people share a seat just when they're colleagues at one of those employers.
+  claim every seat in result.seats { blocs.is_one_voter(seat.members, roster, together) }
+  claim every seat in result.seats { is_named_for_members(seat, roster) }
 
   own_weights = weights.of(roster, rules.blend)
   total_weight = own_weights.sum()
@@ -111,6 +126,7 @@ fn seat_all(
   proved require every at, members in groups { members.size == game.voters[at].heads }
   claim result.map(seat => seat.members) == groups
   claim every at, seat in result { shows(seat, game, at, total_weight) }
+  claim every seat in result { is_named_for_members(seat, roster) }
 
   powers = power.measure(game)
   var seats = List<Seat>()
@@ -131,6 +147,8 @@ fn seat_all(
 }
 
 pub fn Assembly.seat_of(self, person: Size) -> Size {
+  claim result < @seats.size and @seats[result].members.has(person)
+
   @seats.find_where(seat => seat.members.has(person)) else panic("everyone has a seat")
 }
 

@@ -31,6 +31,17 @@ test "a head count larger than the group asks for everyone" {
   expect figures(14, ["Acme"]) == ["Pat 40.0% 1", "Acme bloc 30.0% 1", "Ivy 30.0% 1"]
 }
 
+test "two blocs can form at once, and someone with no colleague keeps their own name" {
+  people = [
+    ("Ann", "Acme"), ("Bob", "Bolt"), ("Cal", "Solo"), ("Dot", "BOLT"), ("Eve", "acme"),
+  ].map(((name, employer)) => Founder { name, employer, hours: 0, dollars: 0 })
+  rules = Rules { blend: by_money, majority: :more_than_half, head_count: 0 }
+  seats = convene(people, rules, ["bolt", "Solo", "ACME"]).seats
+  expect seats.map(seat => "{seat.name} at {seat.employer}")
+    == ["Acme bloc at Acme", "Bolt bloc at Bolt", "Cal at Solo"]
+  expect seats.map(seat => seat.members) == [[0, 4], [1, 3], [2]]
+}
+
 type Amount = Int where 0 <= it <= 6
 
 // This model knows nothing of seats. It tries each vote of the people, and skips those that split

@@ -1,6 +1,24 @@
 // Sorts the founders into voters. Colleagues who vote together are one, and anyone else is their
 // own.
+import unicode { name_key }
 import ./founders { Founder }
+
+// Whether two people are colleagues at one of the employers in `together`. This doesn't use the
+// code's own helpers, so that a slip in one of those can't hide here too.
+pub spec fn are_joined(a: Founder, b: Founder, together: [Text]) -> Bool {
+  name_key(a.employer) == name_key(b.employer)
+    and name_key(a.employer) != name_key("")
+    and any employer in together { name_key(employer) == name_key(a.employer) }
+}
+
+// Whoever is among `members` is there with all who are joined to them, and with nobody else.
+pub spec fn is_one_voter(members: [Size], people: [Founder], together: [Text]) -> Bool {
+  every member in members {
+    member < people.size and every other, person in people {
+      members.has(other) == (other == member or are_joined(people[member], person, together))
+    }
+  }
+}
 
 // Returns each voter's members, by their places among `people`. `together` names the employers
 // whose people vote as one.
@@ -15,6 +33,8 @@ pub fn form(people: [Founder], together: [Text]) -> List<List<Size>> {
     result.sum(members => members.count(member => member == person)) == 1
   }
 
+  claim every members in result { is_one_voter(members, people, together) }
+
   var voters = List<List<Size>>()
   for at, person in people {
     invariant voters.size <= at
@@ -24,6 +44,18 @@ pub fn form(people: [Founder], together: [Text]) -> List<List<Size>> {
 
     invariant every other in 0..people.size {
       voters.sum(members => members.count(member => member == other)) == Int(other < at)
+    }
+
+    invariant every members in voters { is_one_voter(members, people[..at], together) }
+
+    invariant every other in 0..at {
+      any members in voters { members.has(other) }
+    }
+
+    invariant every a, first in voters {
+      every b, second in voters {
+        a == b or not are_joined(people[first[0]], people[second[0]], together)
+      }
     }
 
     if voters.find_where(members => vote_alike(people[members[0]], person, together))
@@ -38,6 +70,8 @@ pub fn form(people: [Founder], together: [Text]) -> List<List<Size>> {
 }
 
 fn vote_alike(a: Founder, b: Founder, together: [Text]) -> Bool {
+  claim result == are_joined(a, b, together)
+
   together.any(employer => a.works_for(employer) and b.works_for(employer))
 }
 
