@@ -1,7 +1,8 @@
 import json
 import test_tabs { css, open_tab }
 import ./rules/founders { Founder }
-import ./helpers { named, open_with, quartet, ribbon_labels }
+import ./rules/model { Group, Standing }
+import ./helpers { named, open_group, open_with, quartet, ribbon_labels }
 
 with test_tabs
 
@@ -63,6 +64,36 @@ test "a founder who's alone holds all the power" {
   expect tab.texts(css(".ribbons .mark")) == ["rules alone"]
   expect tab.is_visible("Cal can also pass any proposal alone.")
   expect tab.is_visible("Everyone’s power is within a point of their weight.")
+}
+
+// The names in a list such as "Ann, Acme bloc (Cal, Bob) and Dot", in alphabetical order.
+fn names_in(list: Str) -> List<Text> {
+  if list == "Nobody" { return [] }
+  parts = list.replace(" and ", ", ").replace(" (", ", ").replace(")", "")
+  parts.split_text(", ").list().map(name => Text(name)).sorted()
+}
+
+fn names_of(voters: [Standing], group: Group) -> List<Text> {
+  people = voters.flat_map(voter => voter.members.map(member => group.people[member].name))
+  (people + voters.filter(voter => voter.members.size > 1).map(bloc => bloc.name)).sorted()
+}
+
+// The rules' own tests run as native code. This runs the page's JavaScript, where a sum that's
+// too large for a browser's own numbers could come out differently.
+test "for fourteen people, the figures and the names on the page are the model's" {
+  set_time_limit(120s)
+  groups = [
+    model.at_the_limits(:more_than_half, head_count: 0, blocs: 0),
+    model.at_the_limits(:two_thirds, head_count: 10, blocs: 1),
+    model.at_the_limits(:at_least(93), head_count: 8, blocs: 2),
+  ].list() + List.filled_by(12, seed => model.draw_group(u64(seed), 14))
+
+  group = groups[each(0..15)]
+  (tab, voters) = (open_group(group), group.standings())
+  expect ribbon_labels(tab).sorted()
+    == voters.map(voter => "{voter.name} {voter.weight} {voter.power}").sorted()
+  expect names_in(named(tab)[0]) == names_of(voters.filter(voter => voter.blocks_alone), group)
+  expect names_in(named(tab)[1]) == names_of(voters.filter(voter => voter.never_matters), group)
 }
 
 test "the page fits a phone, even with the longest names" {

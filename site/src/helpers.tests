@@ -3,6 +3,7 @@ import json
 import test_tabs { BrowserTab, css }
 import ./rules/charter { Blend, Rules }
 import ./rules/founders { Founder }
+import ./rules/model { Group }
 import ./rules/plan { Plan }
 
 // Four people whose coalitions can be counted by hand. By money alone they have 40, 30, 20 and 10
@@ -30,6 +31,15 @@ pub fn open_with(start: Plan) -> BrowserTab {
   tab.store(:local, "plan", json.encode(start))
   tab.reload()
   tab
+}
+
+pub fn open_group(group: Group) -> BrowserTab {
+  open_with(Plan {
+    roster: group.people,
+    rules: group.rules,
+    together: group.together,
+    charters: [],
+  })
 }
 
 // Each voter in the main picture, as their name, their weight and their power.

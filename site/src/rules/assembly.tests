@@ -1,5 +1,6 @@
 import ./charter { Blend, Majority }
 import ./game { Heads }
+import ./model { Group, Standing }
 
 const by_money = Blend { equal: 0, work: 0, money: 100 }
 
@@ -105,4 +106,52 @@ test "everyone's count matches a plain model" (
     expect assembly.seats[assembly.seat_of(person)].power.decisive
       == model_decisive(people, rules, is_together, person)
   }
+}
+
+fn standings(group: Group) -> List<Standing> {
+  seats = convene(group.people, group.rules, group.together).seats
+  seats.sorted_by(seat => seat.members[0]).map(seat => Standing {
+    name: seat.name,
+    members: seat.members,
+    weight: share.text(seat.weight),
+    decisive: seat.power.decisive,
+    power: share.text(seat.power.index),
+    blocks_alone: seat.power.blocks_alone,
+    passes_alone: seat.power.passes_alone,
+    never_matters: seat.power.never_matters,
+  })
+}
+
+test "every figure matches the independent model, in groups of every size" (seed: u64) {
+  group = model.draw_group(seed, 1 + Int(seed % 13))
+  expect standings(group) == group.standings()
+}
+
+test "every figure matches the independent model, for fourteen people" (seed: u64) {
+  set_time_limit(120s)
+  group = model.draw_group(seed, 14)
+  expect standings(group) == group.standings()
+}
+
+test "fourteen people at the limits match the independent model" {
+  set_time_limit(120s)
+  group = model.at_the_limits(
+    each(Majority.more_than_half, :two_thirds, :at_least(100)),
+    each(0, 8, 14),
+    blocs: each(0..=2),
+  )
+
+  expect standings(group) == group.standings()
+}
+
+test "one dollar in fourteen million settles a tie" {
+  var people = List.filled_by(14, at => Founder { name: "{at}", hours: 20_000, dollars: 1_000_000 })
+  people[0].dollars -= 1
+  seats =
+    convene(people, Rules { blend: by_money, majority: :more_than_half, head_count: 0 }, []).seats
+
+  // Seven pass a proposal unless the first is among them, so that vote never tips one. Anyone else
+  // tips six of the other twelve, alone or with the first: 924 coalitions each way.
+  expect seats.map(seat => seat.power.decisive) == List.filled(13, 1848) + [0]
+  expect seats.filter(seat => seat.power.never_matters).map(seat => seat.name) == ["0"]
 }

@@ -1,5 +1,6 @@
 import test_tabs { BrowserTab, css, open_tab }
-import ../helpers { open_with, quartet, ribbon_labels }
+import ../helpers { open_group, open_with, quartet, ribbon_labels }
+import ../rules/model
 
 with test_tabs
 
@@ -32,6 +33,27 @@ test "a bloc's members keep their weights, and show no power of their own" {
   tab.click("Acme votes together")
   expect column_texts(tab, 5) == ["20.0%", "40.0%", "10.0%", "30.0%"]
   expect column_texts(tab, 7) == ["in a bloc", "20.0%", "20.0%", "in a bloc"]
+}
+
+test "for fourteen people, the table's weights, counts and powers are the model's" {
+  set_time_limit(120s)
+  group = [
+    model.at_the_limits(:more_than_half, head_count: 0, blocs: 1),
+    model.draw_group(1, 14),
+  ][each(0, 1)]
+  tab = open_group(group)
+  (weights, counts, powers) = (column_texts(tab, 5), column_texts(tab, 6), column_texts(tab, 7))
+  for voter in group.standings() {
+    for member in voter.members {
+      expect weights[member] == group.weight_text([member])
+      expect "{counts[member]} {powers[member]}"
+        == if voter.members.size > 1 {
+          "– in a bloc"
+        } else {
+          "{voter.decisive.with_commas()} {voter.power}"
+        }
+    }
+  }
 }
 
 test "a newcomer changes everyone's power" {

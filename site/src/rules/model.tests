@@ -1,0 +1,199 @@
+// A slow, plain model of the whole page's arithmetic, written from README.md. It uses none of the
+// code that it checks, not even for weights or rounding, so keep it that way.
+import random
+import ./charter { Blend, Majority, Rules }
+import ./founders { Founder, max_dollars, max_hours }
+
+// `together` names the employers whose people vote as one.
+pub data Group { people: List<Founder>, rules: Rules, together: List<Text> }
+
+// A voter's figures, as the page should print them.
+pub data Standing {
+  name: Text,
+  members: List<Size>,
+  weight: Text,
+  decisive: Int,
+  power: Text,
+  blocks_alone: Bool,
+  passes_alone: Bool,
+  never_matters: Bool,
+}
+
+// The voters are in the order of their first members.
+pub fn Group.standings(self) -> List<Standing> {
+  voters = @voters()
+
+  // A coalition is a number, with a bit for each voter.
+  all = List.filled_by(1 << voters.size, coalition => coalition)
+  passes = all.map(coalition => {
+    var in_favor = List<Size>()
+    for voter, members in voters {
+      if includes(coalition, voter) { in_favor.extend(members) }
+    }
+
+    @passes(in_favor)
+  })
+
+  counts = List.filled_by(voters.size, voter => {
+    all.count(yes => includes(yes, voter) and passes[yes] and not passes[yes - (1 << voter)])
+  })
+
+  List.filled_by(voters.size, voter => {
+    (members, first) = (voters[voter], @people[voters[voter][0]])
+    Standing {
+      name: if members.size == 1 { first.name } else { "{first.employer} bloc" },
+      members,
+      weight: @weight_text(members),
+      decisive: counts[voter],
+      power: percent_text(counts[voter], counts.sum()),
+      blocks_alone: all.all(yes => includes(yes, voter) or not passes[yes]),
+      passes_alone: all.all(yes => passes[yes] or not includes(yes, voter)),
+      never_matters: all.all(yes => passes[yes] == passes[yes ^ (1 << voter)]),
+    }
+  })
+}
+
+fn includes(coalition: Int, voter: Size) -> Bool { ((coalition >> voter) & 1) == 1 }
+
+pub fn Group.staff(self, employer: Str) -> List<Size> {
+  List
+    .filled_by(@people.size, at => Size(at))
+    .filter(at => employer != "" and @people[at].employer.equals_no_case_ascii(employer))
+}
+
+fn Group.voters(self) -> List<List<Size>> {
+  var voters = List<List<Size>>()
+  for at, person in @people {
+    is_in_bloc = person.employer != ""
+      and @together.any(employer => employer.equals_no_case_ascii(person.employer))
+    members: List<Size> = if is_in_bloc { @staff(person.employer) } else { [at] }
+    if members[0] == at { voters.push(members) }
+  }
+
+  voters
+}
+
+fn Group.passes(self, in_favor: [Size]) -> Bool {
+  (yes, all) = @weight(in_favor)
+  has_weight = match @rules.majority {
+    :more_than_half => yes > all - yes
+    :two_thirds => yes >= 2 * (all - yes)
+    :at_least(percent) => 100 * yes / all >= percent
+  }
+
+  has_weight and (in_favor.size >= @rules.head_count or in_favor.size == @people.size)
+}
+
+// These people's share of the weight, as a fraction. The blend's three parts are added up by the
+// schoolbook rule.
+fn Group.weight(self, members: [Size]) -> (i128, i128) {
+  parts = [
+    (@rules.blend.equal, @share_of(members, _ => 1)),
+    (@rules.blend.work, @share_of(members, person => person.hours)),
+    (@rules.blend.money, @share_of(members, person => person.dollars)),
+  ]
+
+  var top: i128 = 0, bottom: i128 = 1
+  for (percent, (own, all)) in parts {
+    top = top * 100 * all + bottom * percent * own
+    bottom *= 100 * all
+  }
+
+  (top, bottom)
+}
+
+fn Group.share_of(self, members: [Size], amount: fn(Founder) -> Int) -> (Int, Int) {
+  all = @people.sum(amount)
+  if all == 0 {
+    (members.size, @people.size)
+  } else {
+    (members.sum(at => amount(@people[at])), all)
+  }
+}
+
+pub fn Group.weight_text(self, members: [Size]) -> Text {
+  (own, all) = @weight(members)
+  percent_text(own, all)
+}
+
+pub fn percent_text(part: i128, all: i128) -> Text {
+  if part == 0 { return "0%" }
+  if part == all { return "100%" }
+  tenths = (2000 * part / all + 1) / 2
+  if tenths == 0 { return "<0.1%" }
+  if tenths == 1000 { return ">99.9%" }
+  "{tenths / 10}.{tenths % 10}%"
+}
+
+const employers: List<Text> = ["", "", "Acme", "ACME", "Bolt", "bolt", "Cove"]
+
+// Up to three blocs, any blend and any head count. In some groups everyone's amounts are within a
+// hair of the limits, so that many coalitions land on the threshold or just miss it.
+pub fn draw_group(seed: u64, size: Size) -> Group {
+  var rng = random.new(seed)
+  (hours_style, dollars_style) = (rng.below(5), rng.below(5))
+  var people = List<Founder>()
+  for at in 0..size {
+    people.push(Founder {
+      name: "P{at}",
+      employer: employers[rng.below(employers.size)],
+      hours: draw_amount(edit rng, hours_style, max_hours),
+      dollars: draw_amount(edit rng, dollars_style, max_dollars),
+    })
+  }
+
+  var together = List<Text>()
+  for employer in ["acme", "Bolt", "Cove", "Gone", ""] {
+    if rng.below(2) == 0 { together.push(employer) }
+  }
+
+  majority: Majority = match rng.below(4) {
+    0 => :more_than_half
+    1 => :two_thirds
+    else => :at_least(51 + rng.below(50))
+  }
+
+  head_count = if rng.below(3) == 0 { 0 } else { rng.below(min(size + 2, 14) + 1) }
+  Group { people, together, rules: Rules { blend: draw_blend(edit rng), majority, head_count } }
+}
+
+fn draw_amount(edit rng: random.Rng, style: Int, limit: Int) -> Int {
+  match style {
+    0 => limit - rng.below(3)
+    1 => rng.below(limit + 1)
+    2 => limit >> rng.below(21)
+    3 => rng.below(7)
+    else => if rng.below(14) == 0 { limit } else { 0 }
+  }
+}
+
+// A part is often 0, and sometimes two are.
+fn draw_blend(edit rng: random.Rng) -> Blend {
+  (a, b) = ((rng.below(161) - 30).clamp(0, 100), (rng.below(161) - 30).clamp(0, 100))
+  Blend { equal: min(a, b), work: (a - b).abs(), money: 100 - max(a, b) }
+}
+
+// Fourteen people whose weights are as large as weights get, and differ by parts in a million.
+pub fn at_the_limits(majority: Majority, head_count: Int, blocs: Size) -> Group {
+  people = List.filled_by(14, at => Founder {
+    name: "P{at}",
+    employer: ["Acme", "Bolt", "", "", ""][at % 5],
+    hours: max_hours - at % 2,
+    dollars: max_dollars - at % 3,
+  })
+
+  together = ["Acme", "Bolt"][..blocs].map(employer => Text(employer))
+  blend = Blend { equal: 1, work: 2, money: 97 }
+  Group { people, together, rules: Rules { blend, majority, head_count } }
+}
+
+test "the model agrees with a count by hand" {
+  people = [("Cal", 200), ("Ann", 400), ("Dot", 100), ("Bob", 300)].map(
+    ((name, dollars)) => Founder { name, hours: 0, dollars }
+  )
+  blend = Blend { equal: 0, work: 0, money: 100 }
+  rules = Rules { blend, majority: :more_than_half, head_count: 0 }
+  expect Group { people, rules, together: [] }.standings()
+      .map(it => "{it.name} {it.weight} {it.decisive} {it.power}")
+    == ["Cal 20.0% 3 25.0%", "Ann 40.0% 5 41.7%", "Dot 10.0% 1 8.3%", "Bob 30.0% 3 25.0%"]
+}
