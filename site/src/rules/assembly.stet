@@ -4,7 +4,7 @@ import ./banzhaf
 import ./blocs
 import ./charter { Rules }
 import ./founders { Founder, Roster }
-import ./game { Game, Voter, Weight }
+import ./game { Game, Voter, Weight, max_voters }
 import ./power { Power }
 import ./share { Share }
 import ./weights
@@ -22,6 +22,8 @@ pub type Assembly {
   pub readonly seats: List<Seat>,
 }
   claim @seats.size == @game.voters.size
+  claim every at in 1..@seats.size { @game.voters[at - 1].weight >= @game.voters[at].weight }
+  claim @total_weight == @game.voters.sum(voter => Int(voter.weight))
   claim every at, seat in @seats { shows(seat, @game, at, @total_weight) }
   claim every a in 0..@seats.size {
     every b in 0..@seats.size { are_in_order(@seats, @game, a, b) }
@@ -62,6 +64,10 @@ pub spec fn is_named_for_members(seat: Seat, roster: [Founder]) -> Bool {
 
 // `together` names the employers whose people vote as one.
 pub fn convene(roster: Roster, rules: Rules, together: [Text]) -> Assembly {
+  // The count recurses once for each voter, so it's never more than fifteen calls deep.
+  claim never panics except ["deep recursion"]
+  claim terminates
+
   spec own = weights.of(roster, rules.blend)
   claim result.total_weight == own.sum()
   claim every weight: Weight {
@@ -86,7 +92,17 @@ pub fn convene(roster: Roster, rules: Rules, together: [Text]) -> Assembly {
 
   own_weights = weights.of(roster, rules.blend)
   total_weight = own_weights.sum()
-  groups = blocs.form(roster, together).sorted_by(members => -weight_of(members, own_weights))
+  unsorted = blocs.form(roster, together)
+
+  // No weight is lost or doubled by forming blocs, so no voter has more than the total.
+  spec amounts = own_weights.map(weight => Int(weight))
+  proof blocs.adds_up(unsorted, amounts)
+  prove every members in unsorted { 0 <= blocs.total_of(members, amounts) }
+  prove every members in unsorted { blocs.total_of(members, amounts) <= total_weight }
+
+  groups = unsorted.sorted_by(members => -weight_of(members, own_weights))
+  prove groups.sum(members => blocs.total_of(members, amounts)) == total_weight
+  prove every members in groups { 0 <= blocs.total_of(members, amounts) <= total_weight }
   game = Game {
     voters: groups.map(members => Voter {
       weight: weight_of(members, own_weights),
@@ -96,6 +112,9 @@ pub fn convene(roster: Roster, rules: Rules, together: [Text]) -> Assembly {
     heads_needed: rules.heads_needed(roster.size),
   }
 
+  prove game.voters.map(voter => Int(voter.weight))
+    == groups.map(members => blocs.total_of(members, amounts))
+  prove total_weight == game.voters.sum(voter => Int(voter.weight))
   seats = seat_all(roster, groups, game, total_weight)
   prove every person in 0..roster.size {
     seats.sum(seat => seat.members.count(member => member == person)) == 1
@@ -113,6 +132,10 @@ pub fn convene(roster: Roster, rules: Rules, together: [Text]) -> Assembly {
 }
 
 fn weight_of(members: [Size], own_weights: [Weight]) -> Int {
+  require members.size <= max_voters and every member in members { member < own_weights.size }
+  claim never panics
+  claim result == blocs.total_of(members, own_weights.map(weight => Int(weight)))
+
   members.sum(member => own_weights[member])
 }
 
@@ -124,6 +147,9 @@ fn seat_all(
 ) -> List<Seat> {
   require groups.size == game.voters.size
   proved require every at, members in groups { members.size == game.voters[at].heads }
+  proved require every members in groups { members.size > 0 and members[0] < roster.size }
+  proved require every voter in game.voters { voter.weight <= total_weight }
+  claim never panics except ["deep recursion"]
   claim result.map(seat => seat.members) == groups
   claim every at, seat in result { shows(seat, game, at, total_weight) }
   claim every seat in result { is_named_for_members(seat, roster) }

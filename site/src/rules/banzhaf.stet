@@ -1,5 +1,7 @@
 // The Banzhaf count: in how many of all the possible coalitions each voter is decisive.
-import ./game { Game, Voter, heads_in_favor, is_decisive, max_voters, weight_in_favor, wins }
+import ./game {
+  Game, Voter, heads_in_favor, is_decisive, max_voters, max_weight, weight_in_favor, wins,
+}
 
 part proofs/banzhaf
 
@@ -18,6 +20,8 @@ pub spec fn times_decisive(game: Game, voter: Int) -> Int {
 }
 
 pub fn count_winning(game: Game) -> Int {
+  claim never panics except ["deep recursion"]
+  claim 0 <= result <= 1 << max_voters
   claim result == coalitions(game.voters.size).count(votes => wins(game, votes))
   claim result == ways(game.voters, game.voters.size, game.weight_needed, game.heads_needed)
 
@@ -31,7 +35,9 @@ pub fn count_winning(game: Game) -> Int {
 // A voter is decisive in all the winning coalitions but those that would still win if that voter's
 // vote were thrown away.
 pub fn count_decisive(game: Game) -> List<Int> {
+  claim never panics except ["deep recursion"]
   claim result.size == game.voters.size
+  claim every count in result { 0 <= count <= 1 << max_voters }
   claim every voter, count in result { count == times_decisive(game, voter) }
 
   winning = count_winning(game)
@@ -60,7 +66,12 @@ fn count_ways(
   proved require size <= voters.size <= max_voters
   proved require weight_left == voters[..size].sum(voter => Int(voter.weight))
   proved require heads_left == voters[..size].sum(voter => Int(voter.heads))
+  proved require weight_left - weight_needed <= max_voters * max_weight
+  proved require heads_left - heads_needed <= max_voters * max_voters
+  claim never panics except ["deep recursion"]
   claim result == ways(voters, size, weight_needed, heads_needed)
+  claim 0 <= result <= 1 << size
+  decreases size
 
   proof certain_results(voters, size, weight_needed, heads_needed)
   if weight_needed > weight_left or heads_needed > heads_left { return 0 }

@@ -3,6 +3,8 @@
 import unicode { name_key }
 import ./founders { Founder }
 
+part proofs/blocs
+
 // Whether two people are colleagues at one of the employers in `together`. This doesn't use the
 // code's own helpers, so that a slip in one of those can't hide here too.
 pub spec fn are_joined(a: Founder, b: Founder, together: [Text]) -> Bool {
@@ -73,6 +75,26 @@ fn vote_alike(a: Founder, b: Founder, together: [Text]) -> Bool {
   claim result == are_joined(a, b, together)
 
   together.any(employer => a.works_for(employer) and b.works_for(employer))
+}
+
+// What these members have among them, given each person's amount.
+pub spec fn total_of(members: [Size], amounts: [Int]) -> Int {
+  members.sum(member => amounts.get(member) else 0)
+}
+
+// If everyone votes exactly once, then adding up voter by voter is adding up person by person.
+pub proof fn adds_up(voters: [List<Size>], amounts: [Int]) {
+  require every person in 0..amounts.size {
+    voters.sum(members => members.count(member => member == person)) == 1
+  }
+
+  claim voters.sum(members => total_of(members, amounts)) == amounts.sum()
+
+  if amounts.size > 0 {
+    last = amounts.size - 1
+    adds_up(voters, amounts[..last])
+    last_adds_to_all(voters, amounts)
+  }
 }
 
 test "only the named employers' people are joined" {

@@ -33,6 +33,7 @@ pub spec fn all_times_decisive(game: Game) -> Int {
 }
 
 pub fn measure(game: Game) -> List<Power> {
+  claim never panics except ["deep recursion"]
   claim result.size == game.voters.size
   claim every voter, power in result { describes(power, game, voter) }
 
@@ -68,6 +69,7 @@ fn blocks_alone(game: Game, voter: Size) -> Bool {
   prove every votes in coalitions(game.voters.size) {
     if not votes[voter] and wins(game, votes) { wins(game, all_others) }
   } by {
+    // A coalition without this voter is a part of all the others.
     support_never_hurts(game, votes, all_others)
   }
 

@@ -1,11 +1,12 @@
 // Turns a blend into voting weights. They're whole numbers over a common denominator, so nothing is
 // rounded, and a coalition that's exactly on the threshold is judged rightly.
 import ./charter { Blend }
-import ./founders { Founder }
-import ./game { Weight, max_voters }
+import ./founders { Founder, max_dollars, max_hours }
+import ./game { Weight, max_voters, max_weight }
 
 pub fn of(people: [Founder], blend: Blend) -> List<Weight> {
   require 1 <= people.size <= max_voters
+  claim never panics
   claim result.size == people.size
   spec hours = counted(people.map(person => Int(person.hours)))
   spec dollars = counted(people.map(person => Int(person.dollars)))
@@ -17,6 +18,7 @@ pub fn of(people: [Founder], blend: Blend) -> List<Weight> {
   }
 
   claim result.sum() == 100 * people.size * hours.sum() * dollars.sum()
+  claim 0 < result.sum() <= max_weight
 
   // Nobody gets less weight than someone who has done no more and given no more.
   claim every a, first in people {
@@ -28,6 +30,8 @@ pub fn of(people: [Founder], blend: Blend) -> List<Weight> {
   work = or_equal(people.map(person => Int(person.hours)))
   money = or_equal(people.map(person => Int(person.dollars)))
   (all_work, all_money) = (work.sum(), money.sum())
+  prove 1 <= all_work <= max_voters * max_hours
+  prove 1 <= all_money <= max_voters * max_dollars
   var weights = List<Weight>()
   for at in 0..people.size {
     invariant weights.size == at
@@ -40,6 +44,7 @@ pub fn of(people: [Founder], blend: Blend) -> List<Weight> {
         blend.work * work[..at].sum() * all_money + blend.money * money[..at].sum() * all_work
       )
 
+    prove 0 <= work[at] <= max_hours and 0 <= money[at] <= max_dollars
     for_being_here = blend.equal * all_work * all_money
     for_work = blend.work * work[at] * all_money * people.size
     for_money = blend.money * money[at] * all_work * people.size
