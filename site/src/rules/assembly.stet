@@ -46,7 +46,7 @@ pub spec fn are_in_order(seats: [Seat], game: Game, a: Int, b: Int) -> Bool {
 
 pub spec fn shows(seat: Seat, game: Game, voter: Int, total_weight: Int) -> Bool {
   0 <= voter < game.voters.size
-    and seat.members.size == game.voters[voter].heads
+    and 1 <= seat.members.size == game.voters[voter].heads
     and seat.weight == share.rounded(game.voters[voter].weight, total_weight)
     and power.describes(seat.power, game, voter)
 }

@@ -28,14 +28,67 @@ pub fn furthest_from_weight(of: Assembly) -> Seat? {
 
 fn gap(seat: Seat) -> Int { (seat.power.index - seat.weight).abs() }
 
-// A bloc that a head count lifts above a heavier voter, and that voter. It's the only way in which
-// less weight can have more power, so the page points it out.
-pub fn lifted_by_heads(of: Assembly) -> (Seat, Seat)? {
-  for heavier in of.seats {
-    for lighter in of.seats {
-      if lighter.weight < heavier.weight and lighter.power.index > heavier.power.index {
-        return (lighter, heavier)
-      }
+// A bloc that a head count lifts above a heavier voter, and that voter, as places among the seats.
+pub data Lift { bloc: Size, heavier: Size }
+
+// Whether the first voter has less weight than the second but more power, either exactly or as the
+// page shows them.
+pub spec fn has_more_for_less(of: Assembly, first: Int, second: Int) -> Bool {
+  require 0 <= first < of.seats.size, 0 <= second < of.seats.size
+
+  (own, other) = (of.seats[first], of.seats[second])
+  (of.game.voters[first].weight < of.game.voters[second].weight or own.weight < other.weight)
+    and (own.power.decisive > other.power.decisive or own.power.index > other.power.index)
+}
+
+// A head count is the only way in which less weight can have more power, so the page points out
+// each bloc that it lifts.
+pub fn lifted_by_heads(of: Assembly) -> List<Lift> {
+  // Nobody who has more power for less weight goes unexplained, and nobody is explained twice.
+  claim every first in 0..of.seats.size {
+    result.count(lift => lift.bloc == first)
+      == Int(any second in 0..of.seats.size { has_more_for_less(of, first, second) })
+  }
+
+  // What the note says is true, and so is the reason that it gives.
+  claim every lift in result { is_explained(of, lift) }
+
+  var lifts = List<Lift>()
+  for bloc in 0..of.seats.size {
+    invariant every lift in lifts { lift.bloc < bloc and is_explained(of, lift) }
+    invariant every first in 0..bloc {
+      lifts.count(lift => lift.bloc == first)
+        == Int(any second in 0..of.seats.size { has_more_for_less(of, first, second) })
+    }
+
+    if heaviest_outranked(of, bloc) is some(heavier) { lifts.push(Lift { bloc, heavier }) }
+  }
+
+  lifts
+}
+
+pub spec fn is_explained(of: Assembly, lift: Lift) -> Bool {
+  lift.bloc < of.seats.size
+    and lift.heavier < of.seats.size
+    and of.game.voters[lift.bloc].weight < of.game.voters[lift.heavier].weight
+    and of.seats[lift.bloc].power.decisive > of.seats[lift.heavier].power.decisive
+    and of.game.heads_needed > 0
+    and of.seats[lift.bloc].members.size > of.seats[lift.heavier].members.size >= 1
+}
+
+// This compares the exact figures, since two weights that differ can be shown as the same.
+fn heaviest_outranked(of: Assembly, voter: Size) -> Size? {
+  require voter < of.seats.size
+  claim (result is none)
+    == every other in 0..of.seats.size { not has_more_for_less(of, voter, other) }
+  claim if result is some(heavier) { is_explained(of, Lift { bloc: voter, heavier }) }
+
+  for other, seat in of.seats {
+    invariant every earlier in 0..other { not has_more_for_less(of, voter, earlier) }
+
+    if of.game.voters[voter].weight < of.game.voters[other].weight
+        and of.seats[voter].power.decisive > seat.power.decisive {
+      return other
     }
   }
 

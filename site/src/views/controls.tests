@@ -1,6 +1,7 @@
 import test_tabs { css, open_tab }
 import ../helpers { named, open_with, quartet, readings, ribbon_labels }
 import ../rules/charter { Blend }
+import ../rules/roster_text
 
 with test_tabs
 
@@ -52,6 +53,37 @@ test "the page explains a bloc that a head count lifts above a heavier person" {
   expect tab.is_visible(
     "Acme bloc has less weight than Ann but more power, because it brings 2 people to the head count."
   )
+}
+
+test "a lifted bloc is explained even if it's lighter by too little to show" {
+  var start = quartet()
+  start.roster = roster_text.parse("Ann,,0,5001\nBob,Acme,0,2500\nCal,Acme,0,2500\nDot,,0,1000")
+  start.together = ["Acme"]
+  start.rules.head_count = 3
+  tab = open_with(start)
+  expect ribbon_labels(tab) == ["Ann 45.5% 20.0%", "Acme bloc 45.5% 60.0%", "Dot 9.1% 20.0%"]
+  expect tab.texts(css("#mismatch .why")) == [
+    "Acme bloc has less weight than Ann but more power, because it brings 2 people to the head count.",
+  ]
+}
+
+test "every lifted bloc is explained, and none is without a head count" {
+  var start = quartet()
+  start.roster =
+    roster_text.parse("Ann,,0,40\nB,Bolt,0,16\nC,Bolt,0,16\nD,Acme,0,9\nE,Acme,0,9\nF,Acme,0,10")
+  start.together = ["Acme", "Bolt"]
+  start.rules.head_count = 5
+  tab = open_with(start)
+
+  // Five people takes both blocs, and they have the weight without Ann.
+  expect ribbon_labels(tab) == ["Ann 40.0% 0%", "Bolt bloc 32.0% 50.0%", "Acme bloc 28.0% 50.0%"]
+  expect tab.texts(css("#mismatch .why")) == [
+    "Bolt bloc has less weight than Ann but more power, because it brings 2 people to the head count.",
+    "Acme bloc has less weight than Ann but more power, because it brings 3 people to the head count.",
+  ]
+
+  tab.type("Head count", "0")
+  expect tab.count(css("#mismatch .why")) == 0
 }
 
 test "changes outlast a reload, and two tabs keep each other's" {

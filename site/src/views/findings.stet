@@ -66,7 +66,8 @@ view Mismatch() {
     } else {
       <p>"Everyone’s power is within a point of their weight."</p>
     }
-    if findings.lifted_by_heads(state.current) is some((bloc, heavier)) {
+    for lift in findings.lifted_by_heads(state.current) key lift.bloc {
+      (bloc, heavier) = (state.current.seats[lift.bloc], state.current.seats[lift.heavier])
       <p class="why">
         "{bloc.name} has less weight than {heavier.name} but more power, because it brings {wording.people(bloc.members.size)} to the head count."
       </p>
