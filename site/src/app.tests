@@ -66,6 +66,19 @@ test "a founder who's alone holds all the power" {
   expect tab.is_visible("Everyone’s power is within a point of their weight.")
 }
 
+test "a ruler among several is named, and everyone else has no say" {
+  var start = quartet()
+  start.roster[2].dollars = 901
+  tab = open_with(start)
+  expect named(tab) == ["Dot", "Ann, Bob and Cal"]
+  expect tab.is_visible("Dot can also pass any proposal alone.")
+
+  // With exactly half, Dot can only block.
+  start.roster[2].dollars = 900
+  expect open_with(start).texts(css("#blockers p"))
+    == ["Dot", "Without that vote nothing passes, even if everyone else agrees."]
+}
+
 // The names in a list such as "Ann, Acme bloc (Cal, Bob) and Dot", in alphabetical order.
 fn names_in(list: Str) -> List<Text> {
   if list == "Nobody" { return [] }

@@ -24,6 +24,7 @@ pub type Assembly {
   claim @seats.size == @game.voters.size
   claim every at in 1..@seats.size { @game.voters[at - 1].weight >= @game.voters[at].weight }
   claim @total_weight == @game.voters.sum(voter => Int(voter.weight))
+  claim @total_weight < 2 * @game.weight_needed
   claim every at, seat in @seats { shows(seat, @game, at, @total_weight) }
   claim every a in 0..@seats.size {
     every b in 0..@seats.size { are_in_order(@seats, @game, a, b) }

@@ -1,5 +1,6 @@
 // What the founders should be told about an assembly.
 import ./assembly { Assembly, Seat }
+import ./power { is_sidelined }
 
 pub fn blockers(of: Assembly) -> List<Seat> {
   claim every seat in of.seats { result.has(seat) == seat.power.blocks_alone }
@@ -15,13 +16,48 @@ pub fn powerless(of: Assembly) -> List<Seat> {
   of.seats.filter(seat => seat.power.never_matters)
 }
 
-// Only one voter can pass proposals alone, since that takes more than half of the weight.
-pub fn ruler(of: Assembly) -> Seat? { of.seats.first_where(seat => seat.power.passes_alone) }
+// The voter who can pass any proposal alone, if there is one.
+pub fn ruler(of: Assembly) -> Seat? {
+  claim (result is none) == every seat in of.seats { not seat.power.passes_alone }
+
+  // There's never a second one. The page says that a ruler can "also" pass proposals, so they have
+  // to be the one who's named as blocking them.
+  claim if result is some(found) {
+    any at, seat in of.seats { identical(seat, found) and rules_alone(of, at) }
+  }
+
+  at = try of.seats.find_where(seat => seat.power.passes_alone)
+  prove every other in 0..of.seats.size {
+    if other != at { is_sidelined(of.seats[other].power) }
+  } by {
+    power.one_ruler(of.game, of.seats[at].power, at, of.seats[other].power, other)
+  }
+
+  proof power.one_ruler(of.game, of.seats[at].power, at, of.seats[at].power, at)
+  of.seats[at]
+}
+
+pub spec fn rules_alone(of: Assembly, voter: Int) -> Bool {
+  every at, seat in of.seats {
+    if at == voter {
+      seat.power.passes_alone and seat.power.blocks_alone
+    } else {
+      is_sidelined(seat.power)
+    }
+  }
+}
 
 const one_point = 100
 
 // The voter whose power is furthest from their weight, unless everyone is within a point.
 pub fn furthest_from_weight(of: Assembly) -> Seat? {
+  claim (result is none) == every seat in of.seats { -100 < seat.power.index - seat.weight < 100 }
+  claim if result is some(found) {
+    of.seats.has(found) and every seat in of.seats {
+      (seat.power.index - seat.weight).abs() <= (found.power.index - found.weight).abs()
+    }
+  }
+
   furthest = try of.seats.max_by(gap)
   if gap(furthest) >= one_point { furthest } else { none }
 }

@@ -1,6 +1,6 @@
 // Each voter's real power: their Banzhaf index, and whether they're one of the extremes.
 import ./banzhaf { coalitions, times_decisive }
-import ./game { Game, heads_in_favor, is_decisive, weight_in_favor, wins }
+import ./game { Game, Voter, heads_in_favor, is_decisive, weight_in_favor, wins }
 import ./share { Share }
 
 pub data Power {
@@ -93,6 +93,45 @@ fn passes_alone(game: Game, voter: Size) -> Bool {
   }
 
   game.passes(alone)
+}
+
+pub spec fn is_sidelined(power: Power) -> Bool {
+  power.never_matters and not power.blocks_alone and not power.passes_alone
+}
+
+// If it takes over half of the weight, whoever can pass proposals alone can also block them, and
+// nobody else has any say.
+pub proof fn one_ruler(game: Game, rulers: Power, ruler: Size, others: Power, other: Size) {
+  require ruler < game.voters.size, other < game.voters.size
+  require game.voters.sum(voter => Int(voter.weight)) < 2 * game.weight_needed
+  require describes(rulers, game, ruler), describes(others, game, other), rulers.passes_alone
+  claim rulers.blocks_alone
+  claim other == ruler or is_sidelined(others)
+
+  size = game.voters.size
+
+  // A coalition without the ruler is opposed by one that wins, and both sides can't have over half.
+  prove every votes in coalitions(size) { wins(game, votes) == votes[ruler] } by {
+    banzhaf.each_coalition_once(votes.map(vote => not vote))
+    sides_add_up(game.voters, votes)
+  }
+
+  if other != ruler {
+    prove every votes in coalitions(size) { not is_decisive(game, votes, other) } by {
+      banzhaf.each_coalition_once(votes.with_item_at(other, false))
+    }
+
+    banzhaf.each_coalition_once(List.filled_by(size, at => at == ruler))
+    banzhaf.each_coalition_once(List.filled_by(size, at => at == other))
+  }
+}
+
+proof fn sides_add_up(voters: [Voter], votes: [Bool]) {
+  require votes.size <= voters.size
+  claim weight_in_favor(voters, votes) + weight_in_favor(voters, votes.map(vote => not vote))
+    == voters[..votes.size].sum(voter => Int(voter.weight))
+
+  if votes.size > 0 { sides_add_up(voters, votes[..votes.size - 1]) }
 }
 
 // A coalition loses nothing when more voters join it.
