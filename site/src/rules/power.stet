@@ -1,6 +1,6 @@
 // Each voter's real power: their Banzhaf index, and whether they're one of the extremes.
 import ./banzhaf { coalitions, times_decisive }
-import ./game { Game, Voter, heads_in_favor, is_decisive, weight_in_favor, wins }
+import ./game { Game, Voter, heads_in_favor, is_decisive, max_voters, weight_in_favor, wins }
 import ./share { Share }
 
 pub data Power {
@@ -17,6 +17,7 @@ pub data Power {
 pub spec fn describes(power: Power, game: Game, voter: Int) -> Bool {
   size = game.voters.size
   power.decisive == times_decisive(game, voter)
+    and 0 <= power.decisive <= 1 << max_voters
     and power.index == share.rounded(power.decisive, all_times_decisive(game))
     and power.blocks_alone == (every votes in coalitions(size) {
       if wins(game, votes) { votes.get(voter) == true }
