@@ -135,3 +135,23 @@ pub proof fn more_is_never_less(game: Game, more: Size, less: Size) {
     )
   }
 }
+
+pub spec fn is_reversal(backward: Game, game: Game) -> Bool {
+  backward.voters == game.voters.reversed()
+    and backward.weight_needed == game.weight_needed
+    and backward.heads_needed == game.heads_needed
+}
+
+// Listing the voters backward changes nobody's count.
+pub proof fn order_is_ignored(backward: Game, game: Game, voter: Size) {
+  require is_reversal(backward, game), voter < game.voters.size
+
+  spec mirrored = game.voters.size - 1 - voter
+  claim times_decisive(game, voter) == times_decisive(backward, mirrored)
+
+  decisive_is_what_is_lost(game, voter)
+  decisive_is_what_is_lost(backward, mirrored)
+  ways_backward(game.voters, game.weight_needed, game.heads_needed)
+  ways_backward(silenced(game.voters, voter), game.weight_needed, game.heads_needed)
+  prove silenced(backward.voters, mirrored) == silenced(game.voters, voter).reversed()
+}

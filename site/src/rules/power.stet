@@ -3,6 +3,8 @@ import ./banzhaf { coalitions, times_decisive }
 import ./game { Game, Voter, heads_in_favor, is_decisive, max_voters, weight_in_favor, wins }
 import ./share { Share }
 
+part proofs/power
+
 pub data Power {
   // How many coalitions the voter is decisive in.
   decisive: Int,
@@ -127,12 +129,37 @@ pub proof fn one_ruler(game: Game, rulers: Power, ruler: Size, others: Power, ot
   }
 }
 
-proof fn sides_add_up(voters: [Voter], votes: [Bool]) {
-  require votes.size <= voters.size
-  claim weight_in_favor(voters, votes) + weight_in_favor(voters, votes.map(vote => not vote))
-    == voters[..votes.size].sum(voter => Int(voter.weight))
+// Listing the voters backward changes nobody's power.
+pub proof fn order_is_ignored(backward: Game, game: Game, power: Power, voter: Size) {
+  require banzhaf.is_reversal(backward, game), voter < game.voters.size
+  require describes(power, backward, game.voters.size - 1 - voter)
+  claim describes(power, game, voter)
 
-  if votes.size > 0 { sides_add_up(voters, votes[..votes.size - 1]) }
+  size = game.voters.size
+  prove every at in 0..size {
+    times_decisive(game, at) == times_decisive(backward, size - 1 - at)
+  } by {
+    banzhaf.order_is_ignored(backward, game, at)
+  }
+
+  counts = range_list(0, size).map(at => times_decisive(game, at))
+  counts_backward = range_list(0, size).map(at => times_decisive(backward, at))
+  sum_backward(counts, counts_backward)
+  prove all_times_decisive(game) == counts.sum()
+  prove all_times_decisive(backward) == counts_backward.sum()
+  prove power.never_matters == (power.decisive == 0)
+  prove (times_decisive(game, voter) == 0) == every votes in coalitions(size) { not is_decisive(game, votes, voter) }
+
+  // Each coalition is on the list backward too, and wins the one game if it wins the other.
+  prove every votes in coalitions(size) {
+    coalitions(size).has(votes.reversed())
+      and wins(game, votes) == wins(backward, votes.reversed())
+      and wins(backward, votes) == wins(game, votes.reversed())
+  } by {
+    banzhaf.each_coalition_once(votes.reversed())
+    tallies_backward(game.voters, votes)
+    tallies_backward(backward.voters, votes)
+  }
 }
 
 // A coalition loses nothing when more voters join it.

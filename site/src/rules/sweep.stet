@@ -1,19 +1,53 @@
 // Tries the same voters under every majority.
 import ./charter { Majority, majorities }
-import ./game { Game, Heads, Voter, Weight }
+import ./game { Game, Heads, Voter, Weight, max_voters }
 import ./power { Power }
 
 pub data Stop { majority: Majority, powers: List<Power> }
 
 // The voters come heaviest first, as in an assembly.
 pub fn over_majorities(voters: [Voter], total_weight: Weight, heads_needed: Heads) -> List<Stop> {
+  require voters.size <= max_voters, total_weight > 0
+  claim never panics except ["deep recursion"]
+  claim terminates
+  claim result.map(stop => stop.majority) == majorities
+
+  // Each stop has the voters' true power under its majority, in the order that they were given.
+  claim every stop in result { is_true_of(stop, voters, total_weight, heads_needed) }
+
   // The count settles the last voter first, and can stop far sooner if that's the heaviest.
   lightest_first = voters.reversed()
-  majorities.map(majority => {
+  var stops = List<Stop>()
+  for at, majority in majorities {
+    invariant stops.map(stop => stop.majority) == majorities[..at]
+    invariant every stop in stops { is_true_of(stop, voters, total_weight, heads_needed) }
+
     weight_needed = majority.weight_needed(total_weight)
     game = Game { voters: copy lightest_first, weight_needed, heads_needed }
-    Stop { majority, powers: power.measure(game).reversed() }
-  })
+    powers = power.measure(game).reversed()
+    spec given = Game { voters: voters.list(), weight_needed, heads_needed }
+    prove every voter, each in powers { power.describes(each, given, voter) } by {
+      power.order_is_ignored(game, given, each, voter)
+    }
+
+    stops.push(Stop { majority, powers })
+  }
+
+  stops
+}
+
+pub spec fn is_true_of(
+  stop: Stop,
+  voters: [Voter],
+  total_weight: Weight,
+  heads_needed: Heads,
+) -> Bool {
+  require voters.size <= max_voters, total_weight > 0
+
+  weight_needed = stop.majority.weight_needed(total_weight)
+  game = Game { voters: voters.list(), weight_needed, heads_needed }
+  stop.powers.size == voters.size
+    and every voter, each in stop.powers { power.describes(each, game, voter) }
 }
 
 pub fn Stop.has_veto(self) -> Bool { @powers.any(it => it.blocks_alone) }

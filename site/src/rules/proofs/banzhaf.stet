@@ -137,3 +137,37 @@ proof fn needing_less_is_easier(
     )
   }
 }
+
+proof fn ways_backward(voters: [Voter], weight: Int, heads: Int) {
+  claim ways(voters.reversed(), voters.size, weight, heads)
+    == ways(voters, voters.size, weight, heads)
+
+  ends_agree(voters, voters.reversed(), voters.size, weight, heads)
+}
+
+// The first `size` voters are the last `size` of the reversed list.
+proof fn ends_agree(voters: [Voter], backward: [Voter], size: Int, weight: Int, heads: Int) {
+  require 0 <= size <= voters.size, backward.size == size
+  require every at in 0..size { backward[at] == voters[size - 1 - at] }
+  claim ways(backward, size, weight, heads) == ways(voters, size, weight, heads)
+
+  if size > 0 {
+    last = voters[size - 1]
+    split_on_first(backward, size, weight, heads)
+    ends_agree(voters, backward[1..], size - 1, weight, heads)
+    ends_agree(voters, backward[1..], size - 1, weight - last.weight, heads - last.heads)
+  }
+}
+
+proof fn split_on_first(voters: [Voter], size: Int, weight: Int, heads: Int) {
+  require 1 <= size <= voters.size
+  claim ways(voters, size, weight, heads)
+    == ways(voters[1..], size - 1, weight, heads)
+      + ways(voters[1..], size - 1, weight - voters[0].weight, heads - voters[0].heads)
+
+  if size > 1 {
+    last = voters[size - 1]
+    split_on_first(voters, size - 1, weight, heads)
+    split_on_first(voters, size - 1, weight - last.weight, heads - last.heads)
+  }
+}
