@@ -48,6 +48,9 @@ pub fn advice(stretches: [(Majority, Majority)]) -> Text {
   "Nobody has a veto and every vote matters with a majority {ranges.join(", or ")}."
 }
 
+expect advice([(:more_than_half, :at_least(55)), (:two_thirds, :two_thirds)])
+  == "Nobody has a veto and every vote matters with a majority from over half to 55%, or of two thirds."
+
 // The rules as a charter would state them, for a group of this size.
 pub fn clause(rules: Rules, group_size: Size) -> Text {
   used = Basis.all.filter(basis => rules.blend.part(basis) > 0)

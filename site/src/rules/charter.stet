@@ -69,6 +69,40 @@ fn list_majorities() -> List<Majority> {
   all
 }
 
+// Orders the majorities, as the three-hundredths of the weight that they ask for.
+pub fn Majority.strictness(self) -> Int {
+  match self {
+    :more_than_half => 150
+    :two_thirds => 200
+    :at_least(percent) => 3 * percent
+  }
+}
+
+pub fn are_ascending(listed: [Majority]) -> Bool {
+  every later in 0..listed.size {
+    every earlier in 0..later { listed[earlier].strictness() < listed[later].strictness() }
+  }
+}
+
+// The build works these out, since a proof can't follow so long a loop.
+const is_in_order: Bool = are_ascending(majorities)
+
+const is_complete: Bool = majorities.has(:more_than_half)
+  and majorities.has(:two_thirds)
+  and every percent in 51..=100 { majorities.has(:at_least(percent)) }
+
+pub proof fn all_are_listed_in_order(majority: Majority) {
+  claim majorities.has(majority)
+  claim are_ascending(majorities)
+
+  prove is_in_order and is_complete
+}
+
+pub proof fn stricter_is_harder(easier: Majority, harder: Majority, weight: Int, total: Int) {
+  require easier.strictness() <= harder.strictness(), total > 0
+  claim if reaches(harder, weight, total) { reaches(easier, weight, total) }
+}
+
 pub fn Majority.position(self) -> Size {
   majorities.find(self) else panic("every majority is listed")
 }

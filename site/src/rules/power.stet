@@ -148,7 +148,8 @@ pub proof fn order_is_ignored(backward: Game, game: Game, power: Power, voter: S
   prove all_times_decisive(game) == counts.sum()
   prove all_times_decisive(backward) == counts_backward.sum()
   prove power.never_matters == (power.decisive == 0)
-  prove (times_decisive(game, voter) == 0) == every votes in coalitions(size) { not is_decisive(game, votes, voter) }
+  prove (times_decisive(game, voter) == 0)
+    == every votes in coalitions(size) { not is_decisive(game, votes, voter) }
 
   // Each coalition is on the list backward too, and wins the one game if it wins the other.
   prove every votes in coalitions(size) {

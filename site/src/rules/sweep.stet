@@ -54,10 +54,56 @@ pub fn Stop.has_veto(self) -> Bool { @powers.any(it => it.blocks_alone) }
 
 pub fn Stop.wastes_a_vote(self) -> Bool { @powers.any(it => it.never_matters) }
 
-fn Stop.is_clear(self) -> Bool { not @has_veto() and not @wastes_a_vote() }
+fn Stop.is_clear(self) -> Bool {
+  claim result == is_fair(self)
+
+  not @has_veto() and not @wastes_a_vote()
+}
+
+pub spec fn is_fair(stop: Stop) -> Bool {
+  every each in stop.powers { not each.blocks_alone and not each.never_matters }
+}
+
+pub spec fn is_advised(stretches: [(Majority, Majority)], majority: Majority) -> Bool {
+  any stretch in stretches {
+    stretch.0.strictness() <= majority.strictness() <= stretch.1.strictness()
+  }
+}
 
 // The first and last majority of each stretch in which nobody has a veto and every vote matters.
 pub fn clear_stretches(stops: [Stop]) -> List<(Majority, Majority)> {
-  runs = stops.chunks_by(stop => stop.is_clear()).filter(run => run[0].is_clear())
-  runs.map(run => (run[0].majority, run[run.size - 1].majority))
+  spec is_in_order = charter.are_ascending(stops.map(stop => stop.majority))
+
+  // A majority is advised just when it gives nobody a veto and wastes no vote.
+  claim if is_in_order {
+    every stop in stops { is_advised(result, stop.majority) == is_fair(stop) }
+  }
+
+  claim if is_in_order {
+    every (first, last) in result { first.strictness() <= last.strictness() }
+  }
+
+  var stretches = List<(Majority, Majority)>(), start = 0
+  for at, stop in stops {
+    invariant 0 <= start <= at
+    invariant start == at or (at < stops.size and every open in start..=at { is_fair(stops[open]) })
+    invariant if is_in_order {
+      every done, each in stops {
+        is_advised(stretches, each.majority) == (done < start and is_fair(each))
+      }
+    }
+
+    invariant if is_in_order {
+      every (first, last) in stretches { first.strictness() <= last.strictness() }
+    }
+
+    if not stop.is_clear() {
+      start = at + 1
+    } else if at + 1 == stops.size or not stops[at + 1].is_clear() {
+      stretches.push((stops[start].majority, stop.majority))
+      start = at + 1
+    }
+  }
+
+  stretches
 }

@@ -18,3 +18,27 @@ test "each stop has the independent model's figures for its majority" (seed: u64
     }
   }
 }
+
+// A stop for each letter: `v` has a veto, `w` wastes a vote, and `.` is clear.
+fn stretches_in(pattern: Str) -> List<(Size, Size)> {
+  stops = List.filled_by(pattern.size, at => Stop {
+    majority: majorities[at],
+    powers: [
+      Power {
+        decisive: 0,
+        index: 0,
+        blocks_alone: pattern[at] == 'v',
+        passes_alone: false,
+        never_matters: pattern[at] == 'w',
+      },
+    ],
+  })
+
+  clear_stretches(stops).map(((first, last)) => (first.position(), last.position()))
+}
+
+test "each stretch is as long as it can be, and a veto or a wasted vote ends it" {
+  expect stretches_in("").is_empty() and stretches_in("vw").is_empty()
+  expect stretches_in("...") == [(0, 2)]
+  expect stretches_in("..v.w...vv..") == [(0, 1), (3, 3), (5, 7), (10, 11)]
+}
