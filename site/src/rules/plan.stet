@@ -1,5 +1,6 @@
 // All that the page remembers.
 import json { Json }
+import unicode { name_key }
 import ./charter { Charter, Rules }
 import ./founders { Roster }
 
@@ -15,6 +16,13 @@ fn names_differ(charters: [Charter]) -> Bool {
 
 // Saves the current rules. They take the place of any charter that has the same name.
 pub fn Plan.save_charter(edit self, name: Str) {
+  claim @charters.has(Charter { name, rules: @rules })
+  claim every other in old @charters {
+    name_key(other.name) == name_key(name) or @charters.has(other)
+  }
+
+  claim identical(self, Plan { ..old self, charters: @charters })
+
   saved = Charter { name, rules: @rules }
   if @charters.find_where(other => founders.is_same_name(other.name, name)) is some(at) {
     @charters[at] = saved
@@ -31,16 +39,43 @@ pub fn Plan.set_roster(edit self, roster: Roster) {
 
 // Takes on someone else's plan, without losing a charter from either.
 pub fn Plan.adopt(edit self, shared: Plan) {
+  claim @roster == shared.roster and @rules == shared.rules and @together == shared.together
+  claim every own in old @charters { @charters.has(own) }
+  claim every theirs in shared.charters {
+    any kept in @charters { stands_for(kept, theirs) }
+  }
+
+  // No charter is made up.
+  claim every kept in @charters {
+    (old @charters).has(kept) or any theirs in shared.charters { stands_for(kept, theirs) }
+  }
+
   @roster = shared.roster
   @rules = shared.rules
   @together = shared.together
   for theirs in reverse shared.charters { @add_beside_others(theirs) }
 }
 
+// It has the same rules, and the same name or that name with a number after it.
+pub spec fn stands_for(kept: Charter, theirs: Charter) -> Bool {
+  kept.rules == theirs.rules
+    and (name_key(kept.name) == name_key(theirs.name) or any number: Int {
+      numbered = "{theirs.name} ({number})"
+      numbered.size <= Size.max_items() and name_key(kept.name) == name_key(numbered)
+    })
+}
+
 // A charter is numbered if its name is taken by one that has other rules.
 fn Plan.add_beside_others(edit self, theirs: Charter) {
+  claim any kept in @charters { stands_for(kept, theirs) }
+  claim every own in old @charters { @charters.has(own) }
+  claim every kept in @charters { (old @charters).has(kept) or stands_for(kept, theirs) }
+  claim identical(self, Plan { ..old self, charters: @charters })
+
   var name = theirs.name, number = 1
   while @charters.find_where(own => founders.is_same_name(own.name, name)) is some(at) {
+    invariant name == theirs.name or name == "{theirs.name} ({number})"
+
     if @charters[at].rules == theirs.rules { return }
     number += 1
     name = "{theirs.name} ({number})"

@@ -1,0 +1,72 @@
+import ./charter { Blend }
+import ./founders { Founder }
+
+// With so few names, and some that look numbered already, they often collide.
+table Title | text: Str {
+  plain     | "Draft"
+  loud      | "DRAFT"
+  second    | "Draft (2)"
+  third     | "draft (3)"
+  other     | "Final"
+}
+
+// Charters are told apart by their head counts.
+type Variety = Int where 0 <= it <= 3
+
+fn rules_for(head_count: Variety) -> Rules {
+  Rules { blend: Blend { equal: 100, work: 0, money: 0 }, majority: :more_than_half, head_count }
+}
+
+// A link can be written by hand, so its names may differ only in case.
+fn linked(charters: [(Title, Variety)]) -> Plan {
+  by_name = Map.of(charters, ((title, variety)) => (Text(title.text), rules_for(variety)))
+  Plan {
+    roster: [Founder { name: "Ann", hours: 0, dollars: 0 }],
+    rules: rules_for(0),
+    together: [],
+    charters: by_name.map((name, rules) => Charter { name, rules }),
+  }
+}
+
+fn summary(plan: Plan) -> List<Text> {
+  plan.charters.map(saved => "{saved.name}: {saved.rules.head_count}")
+}
+
+test "a shared charter is numbered if its name is taken, and isn't repeated" {
+  var own = linked([(:plain, 0), (:second, 1), (:other, 2)])
+  own.adopt(linked([(:loud, 3), (:other, 2)]))
+  expect summary(own) == ["DRAFT (3): 3", "Draft: 0", "Draft (2): 1", "Final: 2"]
+}
+
+type Step = open_link(List<(Title, Variety)>) | save(Title, Variety)
+
+test "no run of links and saves gives two charters one name, and a link adds its own only once" (
+  steps: List<Step>,
+) {
+  var plan = linked([])
+  for step in steps {
+    match step {
+      :save(title, variety) => {
+        plan.rules = rules_for(variety)
+        plan.save_charter(title.text)
+      }
+      :open_link(charters) => {
+        (before, shared) = (copy plan.charters, linked(charters))
+        plan.adopt(shared)
+        expect plan.charters[plan.charters.size - before.size..] == before
+        for theirs in shared.charters {
+          expect plan.charters.any(
+            kept => kept.rules == theirs.rules
+              and kept.name.lower_ascii().starts_with(theirs.name.lower_ascii())
+          )
+        }
+
+        once = copy plan
+        plan.adopt(shared)
+        expect plan == once
+      }
+    }
+
+    expect Set.of(plan.charters.map(saved => saved.name.lower_ascii())).size == plan.charters.size
+  }
+}
