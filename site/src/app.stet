@@ -16,6 +16,9 @@ import ./views/roster { RosterTable }
 
 const config = site.Config { base: "./" }
 
+// Starting over erases the saved charters, so it's only ever done after a yes.
+claim before state.start_over() { dialog.confirm returned true }
+
 view Page() {
   <div class="page">
     <Masthead/>
