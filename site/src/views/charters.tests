@@ -1,5 +1,6 @@
 import test_tabs { BrowserTab, css, open_tab }
 import ../helpers { open_with, quartet, readings, save_as }
+import ../rules/charter { Blend }
 
 with test_tabs
 
@@ -21,6 +22,32 @@ test "a saved charter shows what colleagues gain by voting together" {
   expect tab.texts(css(".saved .clause"))
     == ["Weight is 100% money. Passing takes at least 61% of it."]
   expect tab.texts(css(".draft .held strong")) == ["50.0%", "60.0%"]
+}
+
+test "a saved charter is tried with its own blend and head count" {
+  var start = quartet()
+  start.rules.blend = Blend { equal: 20, work: 10, money: 70 }
+  start.roster[2].employer = "Acme"
+  start.rules.head_count = 4
+  tab = open_with(start)
+  save_as(tab, "Everyone")
+  tab.type("Head count", "0")
+  tab.type("Work contributed", "100")
+
+  // Acme has 20% × 3/4 + 10% × 9/10 + 70% × 6/10 of the weight, and every voter is needed.
+  expect tab.texts(css(".saved .held"))
+    == ["75.0% of the power, on 66.0% of the weight", "50.0% of the power, on 66.0% of the weight"]
+  expect tab.texts(css(".saved .apart dd")) == ["Ann, Bob, Cal and Dot", "nobody"]
+  expect tab.attribute(css(".saved .together .staff"), "data-tip") == "Acme bloc: 50.0%"
+  expect tab.texts(css(".saved .clause")) == [
+    "Weight is 20% equal, 10% work and 70% money. Passing takes over half of it, and at least 4 people.",
+  ]
+}
+
+test "deleting a charter keeps the others" {
+  tab = open_tab("/")
+  tab.click("Delete Double majority")
+  expect saved_names(tab) == ["One person, one vote", "Those who do, decide", "First draft"]
 }
 
 test "each employer can be tried, and the largest comes first" {

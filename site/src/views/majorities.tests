@@ -1,5 +1,8 @@
 import test_tabs { css }
-import ../helpers { open_with, quartet, readings }
+import ../helpers { open_group, open_with, quartet, readings }
+import ../rules/charter { Rules, majorities }
+import ../rules/model { Group, Standing }
+import ../wording
 
 with test_tabs
 
@@ -25,6 +28,7 @@ test "a layer is as thick as its voter's power at each majority" {
   }
 
   expect tab.texts(css(".chart .names span")) == ["Ann", "Bob", "Cal", "Dot"]
+  expect tab.attribute(css(".chart .names span", text: "Bob"), "style") == "top: 37.5%;"
 }
 
 test "pressing a column sets its majority" {
@@ -32,4 +36,53 @@ test "pressing a column sets its majority" {
   tab.click(css(".stop:nth-child(27)"))
   expect readings(tab)[3] == "75%"
   expect tab.texts(css(".stop.chosen .tick")) == ["75%"]
+}
+
+fn names(voters: [Standing]) -> Text {
+  if voters.is_empty() { "nobody" } else { wording.listed(voters.map(voter => voter.name)) }
+}
+
+// Both groups have a bloc and a head count, and the second asks for more heads than there are.
+test "every column's names, strips and layers are the model's" {
+  set_time_limit(120s)
+  var group = model.draw_group(0, 14)
+  group.rules.head_count = 9
+  group.together = ["Acme", "Cove"]
+  if each(false, true) { group.people.truncate(8) }
+  tab = open_group(group)
+  order = tab.texts(css(".ribbons .name"))
+
+  // The top edge of the third layer lies under the first two voters' power.
+  var edge = ""
+  for at, majority in majorities {
+    standings = Group { ..group, rules: Rules { ..group.rules, majority } }.standings()
+      .sorted_by(voter => order.find(voter.name) else panic("a voter isn't shown"))
+    (blockers, powerless) =
+      (standings.filter(it => it.blocks_alone), standings.filter(it => it.never_matters))
+    column = ".stop:nth-child({at + 1})"
+    expect tab.attribute(css(column), "data-tip")
+      == "At {wording.majority(majority)}. Veto: {names(blockers)}. No say: {names(powerless)}."
+    expect tab.count(css("{column} .has-veto")) == Int(not blockers.is_empty())
+    expect tab.count(css("{column} .wasteful")) == Int(not powerless.is_empty())
+    above =
+      100.0 * F64(standings[..2].sum(it => it.decisive)) / F64(standings.sum(it => it.decisive))
+    edge.add("V{above.to_fixed(1)}H{at + 1}")
+  }
+
+  expect (tab.attribute(css(".chart path:nth-child(3)"), "d") else "").contains(edge)
+}
+
+test "a majority can waste a vote without giving anyone a veto" {
+  // Any two of the first three have over half, and one of them with Dot never does.
+  var start = quartet()
+  for at, dollars in [300, 300, 10, 300] { start.roster[at].dollars = dollars }
+  tab = open_with(start)
+  expect tab.attribute(css(".stop:first-child"), "data-tip")
+    == "At over half. Veto: nobody. No say: Dot."
+  expect tab.count(css(".stop:first-child .wasteful")) == 1
+  expect tab.count(css(".stop:first-child .has-veto")) == 0
+  expect tab.texts(css(".findings section > .why")) == [
+    "Any one voter can be outvoted by the rest.",
+    "However the others vote, the result is already settled.",
+  ]
 }
