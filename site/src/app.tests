@@ -25,6 +25,15 @@ test "labels sit at the middle of their bands, and colleagues share a color" {
   expect tab.texts(css(".ribbons .tone-1 .name")) == ["Bob", "Cal"]
 }
 
+test "a ribbon's ends are as tall as its weight and its power" {
+  // Bob has 30% of the 424 pixels on the left, and 25% on the right.
+  tab = open_with(quartet())
+  expect tab.attribute(css(".ribbons li:nth-child(2) .end.weight"), "style")
+    == "top: 198.1px; height: 127.2px;"
+  expect tab.attribute(css(".ribbons li:nth-child(2) .end.power"), "style")
+    == "top: 205.308px; height: 106px;"
+}
+
 test "the widest gap can be a loss" {
   tab = open_with(quartet())
   tab.click("Acme votes together")

@@ -40,6 +40,16 @@ test "a link asks before it replaces someone's work, and keeps their charters" {
   expect friend.count(css(".saved")) == 6
 }
 
+test "a link asks first even if only the rules or the founders were changed" {
+  address = shared_address()
+  friend = open_tab("/", browser: "friend")
+  if each(false, true) { friend.type("Head count", "5") } else { friend.click("Remove Kofi") }
+  before = ribbon_labels(friend)
+  friend.visit(address)
+  friend.click("Cancel")
+  expect ribbon_labels(friend) == before
+}
+
 test "a damaged link changes nothing" {
   tab = open_tab(shared_address().first_bytes(90), browser: "friend")
   expect tab.is_visible("That link is damaged or cut short, so nothing was changed.")

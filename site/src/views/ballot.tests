@@ -27,6 +27,17 @@ test "a vote that has the weight can still fail the head count" {
   expect tab.attribute(css(".meter:not(.met) .line"), "style") == "left: 75%;"
 }
 
+test "a vote with exactly the weight and the people that it needs passes" {
+  var start = quartet()
+  start.rules.majority = :at_least(70)
+  start.rules.head_count = 2
+  tab = open_with(start)
+  switch_vote(tab, "Cal")
+  switch_vote(tab, "Dot")
+  expect tab.is_visible("70.0% of the weight in favor") and tab.is_visible("2 people in favor")
+  expect tab.is_visible("The proposal passes.") and tab.count(css(".meter.met")) == 2
+}
+
 test "a trial vote outlasts a bloc forming and a founder leaving" {
   tab = open_with(quartet())
   switch_vote(tab, "Bob")

@@ -1,5 +1,6 @@
 import test_tabs { BrowserTab, css, open_tab }
-import ../helpers { open_with, quartet }
+import ../helpers { open_group, open_with, quartet }
+import ../rules/model
 
 with test_tabs
 
@@ -38,4 +39,25 @@ test "someone whose vote never matters has nothing to show" {
   tab = open_tab("/")
   tab.type("Voter to follow", "Kofi")
   expect tab.is_disabled("Show me one") and tab.attribute(css("path.decisive"), "d") == ""
+}
+
+// How many squares a path covers. Each run of them is written like "M2 0H3v1H2z".
+fn area(tab: BrowserTab, shade: Str) -> Int {
+  path = tab.attribute(css("path.{shade}"), "d") else panic("there's no such path")
+  path.split('z').list().filter(run => not run.is_empty()).sum(run => {
+    [_, end, start] = run.replace("v1", "").split('H').list() else panic("that isn't a run")
+    (end.to_int() else panic("no end")) - (start.to_int() else panic("no start"))
+  })
+}
+
+test "for fourteen people at the limits, the map has as many decisive squares as the model" {
+  set_time_limit(120s)
+  group = model.at_the_limits(:more_than_half, head_count: 7, blocs: each(0, 2))
+  tab = open_group(group)
+  for voter in group.standings().first_items(3) {
+    tab.type("Voter to follow", voter.name)
+    expect area(tab, "decisive") == voter.decisive
+    winning = area(tab, "decisive") + area(tab, "won")
+    expect tab.has_text(css("#checked"), "and {winning.with_commas()} of them can pass")
+  }
 }

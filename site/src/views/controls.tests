@@ -43,6 +43,27 @@ test "colleagues can vote together, and apart again" {
   expect ribbon_labels(tab).size == 4
 }
 
+test "two blocs can vote at once, and each switch leaves the other alone" {
+  var start = quartet()
+  start.roster[1].employer = "Bolt"
+  start.roster[2].employer = "Bolt"
+  tab = open_with(start)
+  tab.click("Acme votes together")
+  tab.click("Bolt votes together")
+  expect ribbon_labels(tab) == ["Acme bloc 50.0% 50.0%", "Bolt bloc 50.0% 50.0%"]
+  tab.click("Acme votes together")
+  expect tab.texts(css(".ribbons .name")) == ["Bolt bloc", "Bob", "Cal"]
+}
+
+test "a bloc's switch still works once its employer is spelled another way" {
+  var start = quartet()
+  start.together = ["ACME"]
+  tab = open_with(start)
+  expect tab.is_checked("Acme votes together") and ribbon_labels(tab).size == 3
+  tab.click("Acme votes together")
+  expect ribbon_labels(tab).size == 4
+}
+
 test "the page explains a bloc that a head count lifts above a heavier person" {
   var start = quartet()
   start.roster[1].dollars = 550

@@ -62,6 +62,16 @@ test "a newcomer changes everyone's power" {
   expect ribbon_labels(tab)[..2] == ["Eve 75.0% 100%", "Ann 10.0% 0%"]
 }
 
+test "the form saves each of its fields" {
+  tab = open_with(quartet())
+  tab.click("Edit Ann")
+  tab.type("Hours of work", "20000")
+  tab.type("Dollars given", "1000000")
+  tab.click("Save founder")
+  expect List.filled_by(4, at => column_texts(tab, at + 1)[1])
+    == ["Ann", "Independent", "20,000", "$1,000,000"]
+}
+
 test "an edit keeps the founder's place, and can bring them into a bloc" {
   tab = open_with(quartet())
   tab.click("Acme votes together")
