@@ -149,6 +149,7 @@ pub proof fn order_is_ignored(backward: Game, game: Game, voter: Size) {
   spec mirrored = game.voters.size - 1 - voter
   claim times_decisive(game, voter) == times_decisive(backward, mirrored)
 
+  // Each count is a difference of two totals, and neither total depends on the order.
   decisive_is_what_is_lost(game, voter)
   decisive_is_what_is_lost(backward, mirrored)
   ways_backward(game.voters, game.weight_needed, game.heads_needed)

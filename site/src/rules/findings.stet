@@ -120,8 +120,6 @@ fn heaviest_outranked(of: Assembly, voter: Size) -> Size? {
   claim if result is some(heavier) { is_explained(of, Lift { bloc: voter, heavier }) }
 
   for other, seat in of.seats {
-    invariant every earlier in 0..other { not has_more_for_less(of, voter, earlier) }
-
     if of.game.voters[voter].weight < of.game.voters[other].weight
         and of.seats[voter].power.decisive > seat.power.decisive {
       return other

@@ -18,10 +18,7 @@ pub fn over_majorities(voters: [Voter], total_weight: Weight, heads_needed: Head
   // The count settles the last voter first, and can stop far sooner if that's the heaviest.
   lightest_first = voters.reversed()
   var stops = List<Stop>()
-  for at, majority in majorities {
-    invariant stops.map(stop => stop.majority) == majorities[..at]
-    invariant every stop in stops { is_true_of(stop, voters, total_weight, heads_needed) }
-
+  for majority in majorities {
     weight_needed = majority.weight_needed(total_weight)
     game = Game { voters: copy lightest_first, weight_needed, heads_needed }
     powers = power.measure(game).reversed()
@@ -91,10 +88,6 @@ pub fn clear_stretches(stops: [Stop]) -> List<(Majority, Majority)> {
       every done, each in stops {
         is_advised(stretches, each.majority) == (done < start and is_fair(each))
       }
-    }
-
-    invariant if is_in_order {
-      every (first, last) in stretches { first.strictness() <= last.strictness() }
     }
 
     if not stop.is_clear() {

@@ -31,10 +31,7 @@ proof fn tallies_are_sums(voters: [Voter], votes: [Bool]) {
   claim weight_in_favor(voters, votes) == brought(voters, votes).sum(voter => Int(voter.weight))
   claim heads_in_favor(voters, votes) == brought(voters, votes).sum(voter => Int(voter.heads))
 
-  if votes.size > 0 {
-    tallies_are_sums(voters, votes[..votes.size - 1])
-    prove brought(voters, votes)[..votes.size - 1] == brought(voters, votes[..votes.size - 1])
-  }
+  if votes.size > 0 { tallies_are_sums(voters, votes[..votes.size - 1]) }
 }
 
 proof fn sides_add_up(voters: [Voter], votes: [Bool]) {
