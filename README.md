@@ -31,45 +31,98 @@ The brief leaves these open, so they were decided here.
 
 - **A bloc is one voter,** with all its members' weight and heads. Its members show no power of
   their own, since any split of the bloc's could break rule 3. With a head count, a bloc can truly
-  have more power than a heavier voter who brings fewer people. A note beside the main
-  picture says so when it does.
+  have more power than a heavier voter who brings fewer people. A note beside the main picture says
+  so for each such bloc, even if the difference is too small to show in the rounded figures.
 - A charter holds only rules, and is always tried on the current founders.
 - A majority is over half, two thirds, or at least a whole percentage from 51 to 100. Nobody abstains.
 - A head count is a number of people. If it's more than there are, it asks for everyone.
 - If nobody has given any work, or any money, that part of the blend is shared equally.
 - A founder can have up to 20,000 hours and $1,000,000, so that exact weights stay fast to count.
 - Names and employers have up to 24 characters, and are compared without regard to case.
+- Opening a link replaces the founders and the rules, and keeps the charters of both plans. A shared
+  charter is numbered if its name is taken by one with other rules.
 - Undo lasts for ten seconds, or until the next change in any tab.
 
 ## What's proved
 
-These hold for every input, in calls that return. The claims are in site/src/rules/.
+These hold for every input. The claims are in site/src/rules/, and they stop at the figures and the
+lists that the views are given.
+
+The three rules:
 
 - **The count is exact.** Each voter's count equals the number of coalitions in which they're
   decisive, from a list that has every coalition just once (banzhaf.stet).
 - **The extremes are found.** A voter is marked as blocking alone, passing alone or never mattering
   exactly when that's true over all coalitions (power.stet). The lists of those who block and those
-  who never matter have just the voters so marked (findings.stet).
+  who never matter have just the voters so marked. Whoever can pass proposals alone is found, and is
+  the only voter who blocks or matters (findings.stet).
+- **The right name is given.** A person who votes for themselves has their own name and employer,
+  and a bloc is named after its members' employer (assembly.stet).
 - **More weight never has less power,** between any two people who vote for themselves, both exactly
   and after rounding. The same goes for blocs, unless there's a head count and the lighter voter has
   more people (assembly.stet).
+- **That exception is always found.** Every voter who has more power than a heavier one is listed
+  once for a note, and is a bloc that brings more people to a head count (findings.stet).
+
+What goes into the count:
+
 - **Weights follow the blend with no rounding,** and nobody gets less than someone who has done no
   more and given no more (weights.stet).
 - **A threshold is met exactly when its fraction is reached.** It's always over half of the weight,
   and never more than all of it (charter.stet).
-- **Every founder is in exactly one voter,** which has just its members' weight and heads
-  (assembly.stet).
+- **Every founder is in exactly one voter,** which has just its members' weight and heads. Two people
+  are in the same one just when they share an employer that votes together, and a blank employer is
+  never shared (blocs.stet, assembly.stet).
+
+What founders choose their rules from:
+
+- **An employer's totals in a charter** are its people's exact weight and its voters' exact counts,
+  added up and then rounded. Its weight is the same apart and as a bloc (what_if.stet).
+- **The chart's figures** cover every majority, in order, and give each voter their own power at
+  each. The advice's ranges cover just the majorities with no veto and no wasted vote (sweep.stet,
+  charter.stet).
+- **The widest gap** is the widest between the rounded figures, and is left out only if all of them
+  are under a point (findings.stet).
 - **A rounded share** is within 0.05 points of the truth, and is only 0% or 100% if it really is
   (share.stet).
 
+Saved charters:
+
+- **Opening a link loses no charter.** Your own are unchanged, each shared one is there with its
+  rules and its name, perhaps numbered, and none is made up. Saving a charter replaces only one of
+  the same name (plan.stet).
+- **The page starts over only after a yes** (site/src/app.stet). This one relies on Stet's
+  experimental model of a page.
+
+### Where the proofs stop
+
+- Working out an assembly, a charter's comparison or the chart's figures is proved to end without a
+  panic, for any valid roster and rules. That leaves out running out of memory or stack, and the
+  count recurses only once for each voter. The other claims are about calls that return.
+- Whether two names are the same is left to Stet's `unicode.name_key`.
+- Nothing is proved about the JavaScript that Stet generates.
+
+## What's checked as it runs
+
+A roster has one to fourteen people, with different names and amounts within the limits. A blend adds
+up to 100%, and no two charters have the very same name. A saved plan or a link that breaks one of
+these is refused.
+
 ## What's only tested
 
-- Which founders join which bloc, and that the count doesn't panic. Generated groups are compared
-  with a plain model, and the counts with the known ones for the Common Market of 1958 and Nassau County.
-- An employer's totals in a charter, the chart of majorities, the map of coalitions, and the weights
-  in the table of founders. These use the proved functions, but how they feed and add them isn't proved.
-- All that's drawn or put into words, and the forms, pasted lists, saving, Undo and links. Page tests
-  read the figures and drawings back for four people whose coalitions were counted by hand.
+- That the views pass the right values to the proved functions, and all that they draw or put into
+  words. Page tests read it back for four people whose coalitions were counted by hand.
+- The weights in the table of founders, and the map of coalitions.
+- That the advice joins neighboring majorities into one range.
+- That numbering a shared charter comes to an end, that it never gives two charters one name, and
+  that opening a link twice adds nothing more.
+- The forms, pasted lists, the blocs' switches, saving, Undo, and writing and reading links.
+
+rules/model.tests is a plain model that shares no arithmetic with the code. Generated groups of one
+to fourteen people are compared with it, with several blocs, head counts and amounts at the limits.
+So are the page's main picture, names, table and map for fourteen people, and its whole chart, which
+checks the JavaScript too. The counts also match the known ones for the Common Market of 1958 and
+Nassau County.
 
 ## The code
 
