@@ -149,3 +149,33 @@ test "a bloc that has lost its people doesn't come back unasked" {
   tab.click("Save founder")
   expect not tab.is_checked("Acme votes together")
 }
+
+fn edit_field(tab: BrowserTab, name: Str, field: Str, text: Str) {
+  tab.click("Edit {name}")
+  tab.type(field, text)
+  tab.click("Save founder")
+}
+
+test "undoing a change of name while that founder's form is open doesn't count them twice" {
+  tab = open_with(quartet())
+  edit_field(tab, "Ann", "Name", "Anne")
+  tab.click("Edit Anne")
+  tab.click("Undo")
+  tab.click("Save founder")
+  expect column_texts(tab, 1) == ["Cal", "Ann", "Dot", "Bob"]
+  expect tab.is_visible("Anne was changed or removed while this was open. Cancel, and look again.")
+}
+
+test "an open list warns before it erases a founder who was added in another tab" {
+  (first, second) = (open_with(quartet()), open_tab("/"))
+  first.click("Type or paste a list")
+  first.type("Founders, one to a line", "Fay\nGus")
+  add(second, "Eve")
+  first.click("Use this list")
+  expect column_texts(second, 1) == ["Cal", "Ann", "Dot", "Bob", "Eve"]
+  expect first.has_text(css("dialog .alert"), "The founders were changed while this was open.")
+
+  // The typing isn't lost either.
+  first.click("Use this list")
+  expect column_texts(second, 1) == ["Fay", "Gus"]
+}
