@@ -26,8 +26,8 @@ pub fn quartet() -> Plan {
   }
 }
 
-pub fn open_with(start: Plan) -> BrowserTab {
-  tab = test_tabs.open_tab("/")
+pub fn open_with(start: Plan, browser: Str = "tab") -> BrowserTab {
+  tab = test_tabs.open_tab("/", browser: browser)
   tab.store(:local, "plan", json.encode(start))
   tab.reload()
   tab
