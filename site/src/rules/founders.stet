@@ -39,11 +39,21 @@ pub fn problem_with(people: [Founder]) -> Text? {
   none
 }
 
-// The person takes the place of the one called `replacing`, or goes last if there's no such
-// founder.
-pub fn with_person(people: [Founder], person: Founder, replacing: Str) -> List<Founder> {
+// The person takes the place of `original`, or goes last if that's none. Returns none if `original`
+// has since been changed or removed.
+pub fn with_person(people: [Founder], person: Founder, original: Founder?) -> List<Founder>? {
+  claim (result is none) == (original is some(before) and not people.has(before))
+
+  // An edit never adds a voter, and overwrites nothing but what it began from.
+  claim if result is some(changed) {
+    changed.has(person)
+      and changed.size == people.size + Int(original is none)
+      and every at, other in people { changed[at] == other or original == other }
+  }
+
   var changed = people.list()
-  if people.find_where(other => other.name == replacing) is some(at) {
+  if original is some(before) {
+    at = try people.find(before)
     changed[at] = person
   } else {
     changed.push(person)

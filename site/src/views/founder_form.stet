@@ -26,7 +26,12 @@ pub view FounderForm(original: Founder?, on.close) {
       dollars: @dollars else 0,
     }
 
-    people = founders.with_person(state.roster, entered, replacing: original?.name else "")
+    people = founders.with_person(state.roster, entered, original) else {
+      who = original?.name else panic("a newcomer replaces nobody")
+      @problem = "{who} was changed or removed while this was open. Cancel, and look again."
+      return
+    }
+
     @problem = founders.problem_with(people)
     state.set_roster(Roster.of(people) else return, "Saved {entered.name}.")
     on.close()

@@ -7,9 +7,18 @@ pub view ListForm(on.close) {
   var text = roster_text.write(state.roster)
   var problem: Text? = none
 
+  // Undo or another tab can change the founders while this is open.
+  var known = state.roster
+
   fn submit() {
     people = roster_text.parse(@text) catch mistake {
       @problem = mistake.message
+      return
+    }
+
+    if state.roster != @known {
+      @known = state.roster
+      @problem = "The founders were changed while this was open. Press again to replace them anyway."
       return
     }
 
