@@ -245,3 +245,14 @@ test "a form saves as if it were opened after another tab's change, or says why 
   expect first.stored(:local, "plan") == in_turn.stored(:local, "plan")
   expect first.count(css("dialog .alert")) == Int(is_stale)
 }
+
+test "a stray click beside a form doesn't throw away what was typed" {
+  tab = open_with(quartet())
+  Form.all[each(0..3)].fill_in(tab)
+  tab.point_at(css("dialog[open]"), -10.0, 20.0)
+  tab.pointer_down()
+  tab.pointer_up()
+  expect tab.count(css("dialog[open]")) == 1
+  tab.click(css("dialog .primary"))
+  expect column_texts(tab, 1).has("Fay") or column_texts(tab, 3).has("11")
+}
