@@ -2,7 +2,7 @@
 import text_search
 import unicode
 import widgets/combobox { Combobox }
-import widgets/dialog { Dialog }
+import widgets/dialog { AlertDialog }
 import ../rules/founders { Dollars, Founder, Hours, Roster }
 import ../state
 
@@ -37,7 +37,7 @@ pub view FounderForm(original: Founder?, on.close) {
     on.close()
   }
 
-  <Dialog aria-label={@title} on.close={on.close()}>
+  <AlertDialog aria-label={@title} on.close={on.close()}>
     <form on.submit={submit()} on.input={@problem = none}>
       <h2>{@title}</h2>
       <label>"Name" <input autofocus autocomplete="off" value={edit @name}/></label>
@@ -75,5 +75,5 @@ pub view FounderForm(original: Founder?, on.close) {
         <button class="primary">"Save founder"</button>
       </footer>
     </form>
-  </Dialog>
+  </AlertDialog>
 }
