@@ -1,4 +1,4 @@
-import test_tabs { css, open_tab }
+import test_tabs { BrowserTab, css, open_tab }
 import ./helpers { open_with, quartet, readings, ribbon_labels, save_as }
 
 with test_tabs
@@ -9,6 +9,10 @@ fn shared_address() -> Text {
   tab.click("Acme votes together")
   tab.type("Head count", "2")
   save_as(tab, "50% & “more” #1")
+  link_from(tab)
+}
+
+fn link_from(tab: BrowserTab) -> Text {
   tab.click("Copy link")
   link = tab.copied() else panic("nothing was copied")
   (_, fragment) = link.cut('#')
@@ -66,4 +70,15 @@ test "starting over asks first, and can be undone" {
   expect ribbon_labels(tab).size == 12
   tab.click("Undo")
   expect ribbon_labels(tab).size == 4
+}
+
+test "a first visit by link shows the sender's charters, and not the example's under their names" {
+  tab = open_tab("/")
+  tab.click("Delete Double majority")
+  tab.type("Head count", "8")
+  save_as(tab, "First draft")
+  friend = open_tab(link_from(tab), browser: "friend")
+  expect friend.texts(css(".saved .title"))
+    == ["One person, one vote", "Those who do, decide", "First draft"]
+  expect friend.texts(css(".saved .clause")) == tab.texts(css(".saved .clause"))
 }
