@@ -2,6 +2,7 @@
 import json { Json }
 import unicode { name_key }
 import ./charter { Charter, Rules }
+import ./example
 import ./founders { Roster }
 
 // `together` names the employers whose people are supposed to vote as one.
@@ -45,9 +46,10 @@ pub fn Plan.adopt(edit self, shared: Plan) {
     any kept in @charters { stands_for(kept, theirs) }
   }
 
-  // No charter is made up.
+  // No charter is made up, and the example's aren't passed off as the sender's.
   claim every kept in @charters {
-    (old @charters).has(kept) or any theirs in shared.charters { stands_for(kept, theirs) }
+    (old self != example.start() and (old @charters).has(kept))
+      or any theirs in shared.charters { stands_for(kept, theirs) }
   }
 
   @roster = shared.roster

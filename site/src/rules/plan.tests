@@ -70,3 +70,22 @@ test "no run of links and saves gives two charters one name, and a link adds its
     expect Set.of(plan.charters.map(saved => saved.name.lower_ascii())).size == plan.charters.size
   }
 }
+
+test "a first visit by link has just the sender's plan" (
+  kept: List<Bool>,
+  saves: List<(Title, Variety)>,
+) {
+  var sent = example.start()
+  for at, saved in example.start().charters {
+    if kept.get(at) != true { sent.charters.retain(other => other != saved) }
+  }
+
+  for (title, variety) in saves {
+    sent.rules = rules_for(variety)
+    sent.save_charter(title.text)
+  }
+
+  var visitor = example.start()
+  visitor.adopt(sent)
+  expect visitor == sent
+}
