@@ -38,10 +38,11 @@ pub fn Plan.set_roster(edit self, roster: Roster) {
   @together.retain(employer => founders.staff_size(roster, employer) > 1)
 }
 
-// Takes on someone else's plan, without losing a charter from either.
+// Takes on someone else's plan, without losing a charter from either. The example's charters do
+// go if nothing in it has been changed, since they're nobody's work.
 pub fn Plan.adopt(edit self, shared: Plan) {
   claim @roster == shared.roster and @rules == shared.rules and @together == shared.together
-  claim every own in old @charters { @charters.has(own) }
+  claim old self == example.start() or every own in old @charters { @charters.has(own) }
   claim every theirs in shared.charters {
     any kept in @charters { stands_for(kept, theirs) }
   }
@@ -52,6 +53,7 @@ pub fn Plan.adopt(edit self, shared: Plan) {
       or any theirs in shared.charters { stands_for(kept, theirs) }
   }
 
+  if self == example.start() { @charters.clear() }
   @roster = shared.roster
   @rules = shared.rules
   @together = shared.together
