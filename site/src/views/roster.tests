@@ -256,3 +256,27 @@ test "a stray click beside a form doesn't throw away what was typed" {
   tab.click(css("dialog .primary"))
   expect column_texts(tab, 1).has("Fay") or column_texts(tab, 3).has("11")
 }
+
+test "colleagues are found even if the spaces in their employer's name differ unseen" {
+  tab = open_with(quartet())
+  tab.click("Type or paste a list")
+  tab.type("Founders, one to a line", "Ann,Red Hat\nBob,Red  Hat\nCal,Red\u{A0}Hat\nDot")
+  tab.click("Use this list")
+  tab.click("Edit Dot")
+  tab.type(css("dialog [role=combobox]"), "Red  Hat")
+  tab.press("tab")
+  tab.click("Save founder")
+  expect tab.texts(css("#rules .bloc small")) == ["4 people"]
+}
+
+test "a name that was pasted with a tab in it keeps its amounts through the list" {
+  tab = open_with(quartet())
+  tab.click("Add a founder")
+  tab.paste("Name", "Eve\tLee")
+  tab.type("Dollars given", "900")
+  tab.click("Save founder")
+  tab.click("Type or paste a list")
+  tab.click("Use this list")
+  expect List.filled_by(4, at => column_texts(tab, at + 1)[4])
+    == ["Eve Lee", "Independent", "0", "$900"]
+}
