@@ -34,3 +34,37 @@ test "a mistake is explained, with its line" {
 }
 
 test "no text makes the reader panic" (text: Text) { _ = complaint(text) }
+
+// Whatever a browser shows as a gap between words.
+const gaps: List<Text> = [" ", "\t", "\n", "\r", "\u{A0}", "\u{2009}", "\u{202F}", "\u{3000}"]
+
+// Words that mean something to the reader of a list.
+const words: List<Text> = ["Ann", "Name", "hours", "42", "$5", ",", "\"", "a\"b", "é"]
+
+test "any roster reads back with the same amounts, and with its names as they look" (
+  drawn: List<(List<(u8, u8)>, Hours, Dollars)>,
+) {
+  var people = List<Founder>(), as_seen = List<Founder>()
+  for at, (pieces, hours, dollars) in drawn.first_items(14) {
+    spaced = pieces.first_items(3).map(((word, gap)) => {
+      words[word % words.size] + gaps[gap % gaps.size].repeat(1 + gap / 128)
+    })
+
+    plain = pieces.first_items(3).map(((word, _)) => words[word % words.size])
+    people.push(Founder {
+      name: "{spaced.join("")}{at}",
+      employer: spaced.join(""),
+      hours,
+      dollars,
+    })
+
+    as_seen.push(Founder {
+      name: (plain + ["{at}"]).join(" "),
+      employer: plain.join(" "),
+      hours,
+      dollars,
+    })
+  }
+
+  if not people.is_empty() { expect parse(write(people)) == as_seen }
+}
