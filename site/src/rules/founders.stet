@@ -62,9 +62,13 @@ pub fn with_person(people: [Founder], person: Founder, original: Founder?) -> Li
   changed
 }
 
+// A name as it looks on the page, with one plain space between words. Whatever is typed or pasted
+// goes through this, so that a difference in spacing can't make two names of one.
+pub fn tidy(name: Str) -> Text { unicode.words(name).join(" ") }
+
 pub fn is_same_name(a: Str, b: Str) -> Bool { unicode.name_key(a) == unicode.name_key(b) }
 
-// Forms trim what's typed, but a link can hold an employer that's only spaces.
+// Forms tidy what's typed, but a link can hold an employer that's only spaces.
 pub fn Founder.works_for(self, employer: Str) -> Bool {
   not is_same_name(@employer, "") and is_same_name(@employer, employer)
 }

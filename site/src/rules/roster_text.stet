@@ -1,14 +1,14 @@
 // The roster as lines of text, to type or to paste from a spreadsheet.
 import csv
-import unicode
-import ./founders { Dollars, Founder, Hours, Roster }
+import ./founders { Dollars, Founder, Hours, Roster, tidy }
 
 pub data Mistake { message: Text }
 
 pub fn write(people: [Founder]) -> Text {
   var out = csv.Writer.for_programs(',', line_ending: :lf)
   for person in people {
-    out.write_row([person.name, person.employer, "{person.hours}", "{person.dollars}"])
+    // A link or an older save can hold a tab or a line break, which would split the entry.
+    out.write_row([tidy(person.name), tidy(person.employer), "{person.hours}", "{person.dollars}"])
   }
 
   out.take_text()
@@ -36,7 +36,7 @@ fn parse_line(line: Str) -> Founder? {
     fail Mistake { message: "quotes have to go round a whole entry, with no space outside them." }
   }
 
-  var cells = rows.flatten().map(cell => Text(unicode.trim(cell)))
+  var cells = rows.flatten().map(cell => tidy(cell))
   if cells.size > 4 {
     fail Mistake { message: "there are more than four entries. Leave commas out of numbers." }
   }

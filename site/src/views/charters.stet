@@ -1,6 +1,5 @@
 // The saved charters, each tried with one employer's people voting separately and together.
 import icons { Icon }
-import unicode
 import ../rules/charter { Charter, Rules }
 import ../rules/founders
 import ../state
@@ -64,7 +63,7 @@ view Clause(rules: Rules) {
 
 view SaveForm() {
   var typed = ""
-  live name = unicode.trim(@typed)
+  live name = founders.tidy(@typed)
   live is_taken = state.charters.any(saved => founders.is_same_name(saved.name, @name))
 
   fn save() {

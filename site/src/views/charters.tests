@@ -91,6 +91,13 @@ test "a charter needs a name, and one that's taken replaces the old charter" {
     == "Weight is 100% money. Passing takes over half of it, and at least 2 people."
 }
 
+test "charters whose names differ only in spacing are the same charter" {
+  tab = open_with(quartet())
+  save_as(tab, "Plan A")
+  save_as(tab, "Plan  A")
+  expect saved_names(tab) == ["Plan A"]
+}
+
 test "a deleted charter can be brought back, but not over a later change" {
   tab = open_with(quartet())
   save_as(tab, "One")

@@ -1,6 +1,5 @@
 // The dialog that adds a founder or changes one.
 import text_search
-import unicode
 import widgets/combobox { Combobox }
 import widgets/dialog { AlertDialog }
 import ../rules/founders { Dollars, Founder, Hours, Roster }
@@ -20,8 +19,8 @@ pub view FounderForm(original: Founder?, on.close) {
 
   fn submit() {
     entered = Founder {
-      name: unicode.trim(@name),
-      employer: unicode.trim(@employer),
+      name: founders.tidy(@name),
+      employer: founders.tidy(@employer),
       hours: @hours else 0,
       dollars: @dollars else 0,
     }
