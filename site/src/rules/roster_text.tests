@@ -68,3 +68,26 @@ test "any roster reads back with the same amounts, and with its names as they lo
 
   if not people.is_empty() { expect parse(write(people)) == as_seen }
 }
+
+test "a row of headings isn't a founder, however few columns it has" {
+  expect parse("Name\tEmployer\nAnn\tAcme")
+    == [Founder { name: "Ann", employer: "Acme", hours: 0, dollars: 0 }]
+  expect parse("\nName\nAnn") == [Founder { name: "Ann", hours: 0, dollars: 0 }]
+  expect parse("Who,Company,Hours,Given\nAnn").size == 1
+}
+
+test "a founder isn't dropped as a row of headings" {
+  expect complaint("Ann\nBob,Acme,hours") == "Line 2: “hours” isn’t a whole number."
+  expect complaint("Bob,Acme,hours,500\nAnn") == "Line 1: “hours” isn’t a whole number."
+  expect parse("Name,Employer,0,0").size == 1
+}
+
+test "an entry that's plainly in the wrong column is refused" {
+  expect complaint("Ann\tAcme\t$500") == "Line 1: “$500” is where the hours go. Put 0 before it."
+  expect complaint("Ann\t500\t2000")
+    == "Line 1: “500” is where the employer goes. Put an empty entry before it."
+  expect complaint("Ann,,40,000")
+    == "Line 1: “000” starts with a zero. Leave commas out of numbers."
+  expect complaint("Employer,Name,Hours,Dollars\nAcme,Ann,1,2")
+    == "Line 1: the columns have to be name, employer, hours and dollars, in that order."
+}
