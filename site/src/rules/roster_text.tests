@@ -91,3 +91,57 @@ test "an entry that's plainly in the wrong column is refused" {
   expect complaint("Employer,Name,Hours,Dollars\nAcme,Ann,1,2")
     == "Line 1: the columns have to be name, employer, hours and dollars, in that order."
 }
+
+table Column | title: Str {
+  person     | "Name"
+  company    | "Employer"
+  work       | "Hours"
+  money      | "Dollars"
+}
+
+// As a spreadsheet shows it.
+fn Column.cell(self, founder: Founder) -> Text {
+  match self {
+    :person => founder.name
+    :company => founder.employer
+    :work => founder.hours.with_commas()
+    :money => "${founder.dollars.with_commas()}"
+  }
+}
+
+test "a spreadsheet's columns are read rightly or refused, whichever of them it has" (
+  chosen: List<Column>,
+  has_headings: Bool,
+  amounts: List<(Hours, Dollars)>,
+) {
+  // Without headings, nothing could tell a name from an employer, so the columns stay in order.
+  var columns = List<Column>()
+  for column in chosen + [:person] {
+    if not columns.has(column) { columns.push(column) }
+  }
+
+  if not has_headings { columns.sort_by(column => Int(column)) }
+
+  var lines = List<Text>(), people = List<Founder>()
+  if has_headings {
+    lines.push(columns.map(column => Text(column.title)).join("\t"))
+  }
+
+  for at, (hours, dollars) in [(Hours(7), Dollars(9))].list() + amounts.first_items(13) {
+    founder = Founder {
+      name: "P{at}",
+      employer: if columns.has(:company) { "Acme {at}" } else { "" },
+      hours: if columns.has(:work) { hours } else { 0 },
+      dollars: if columns.has(:money) { dollars } else { 0 },
+    }
+
+    people.push(founder)
+    lines.push(columns.map(column => column.cell(founder)).join("\t"))
+  }
+
+  if Column.all[..columns.size] == columns {
+    expect parse(lines.join("\n")) == people
+  } else {
+    expect parse(lines.join("\n")) fails Mistake { .. }
+  }
+}
