@@ -14,35 +14,75 @@ pub fn write(people: [Founder]) -> Text {
   out.take_text()
 }
 
-// Each line has a name, and may go on to an employer, hours and dollars.
+// Each line has a name, and may go on to an employer, hours and dollars. The first may be headings.
 pub fn parse(text: Str) -> Roster {
-  var people = List<Founder>()
+  var people = List<Founder>(), is_first = true
   for at, line in text.lines() {
     if line.is_blank() { continue }
-    person = parse_line(line) catch mistake {
+    {
+      cells = split(line)
+      if is_first and are_headings(cells) {
+        check_order(cells)
+      } else {
+        people.push(read_founder(cells))
+      }
+    } catch mistake {
       fail Mistake { message: "Line {at + 1}: {mistake.message}" }
     }
 
-    if person is some(found) { people.push(found) }
+    is_first = false
   }
 
   if founders.problem_with(people) is some(message) { fail Mistake { message } }
   people
 }
 
-// Returns none for a spreadsheet's row of headings.
-fn parse_line(line: Str) -> Founder? {
+fn split(line: Str) -> List<Text> {
   rows = csv.rows(line, if line.has('\t') { '\t' } else { ',' }) catch _ {
     fail Mistake { message: "quotes have to go round a whole entry, with no space outside them." }
   }
 
-  var cells = rows.flatten().map(cell => tidy(cell))
+  cells = rows.flatten().map(cell => tidy(cell))
   if cells.size > 4 {
     fail Mistake { message: "there are more than four entries. Leave commas out of numbers." }
   }
 
+  cells
+}
+
+const headings: List<Text> = ["name", "employer", "hours", "dollars"]
+
+fn are_headings(cells: [Text]) -> Bool {
+  cells.any(cell => headings.has(cell.lower_ascii())) and not cells.any(cell => is_number(cell))
+}
+
+// Other words will do for most headings, but "hours" is what tells the two amounts apart.
+fn check_order(cells: [Text]) {
+  titles = cells.map(cell => cell.lower_ascii())
+  is_misplaced = any at, title in titles { headings.has(title) and headings[at] != title }
+  has_amounts = any at, title in titles { at >= 2 and not title.is_empty() }
+  is_known = if has_amounts { titles[2] == "hours" } else { titles[0] == "name" }
+  if is_misplaced or not is_known {
+    fail Mistake {
+      message: "the columns have to be name, employer, hours and dollars, in that order.",
+    }
+  }
+}
+
+fn read_founder(entries: [Text]) -> Founder {
+  var cells = entries.list()
   cells.grow_to(4, "")
-  if cells[2].equals_no_case_ascii("hours") { return none }
+
+  // A column that's left out shifts the rest along. If all four are there, "42" is an employer.
+  if entries.size < 4 and is_number(cells[1]) {
+    fail Mistake {
+      message: "“{cells[1]}” is where the employer goes. Put an empty entry before it.",
+    }
+  }
+
+  if cells[2].starts_with("$") {
+    fail Mistake { message: "“{cells[2]}” is where the hours go. Put 0 before it." }
+  }
 
   hours = Hours.of(amount(cells[2]))
     else fail Mistake { message: "hours go from 0 to {founders.max_hours.with_commas()}." }
@@ -51,11 +91,20 @@ fn parse_line(line: Str) -> Founder? {
   Founder { name: cells[0], employer: cells[1], hours, dollars }
 }
 
+fn is_number(cell: Str) -> Bool {
+  cell.replace("$", "").replace(",", "").to_float() is not none
+}
+
 // A comma may only mark thousands, so that "1,5" is never taken for 15.
 fn amount(cell: Str) -> Int {
   if cell.is_empty() { return 0 }
   written = cell.strip_prefix("$") else cell
   if written.replace(",", "").to_int() is some(number) {
+    // This is the tail of a number such as 40,000, whose comma was taken as the end of an entry.
+    if written.size > 1 and written.starts_with("0") {
+      fail Mistake { message: "“{cell}” starts with a zero. Leave commas out of numbers." }
+    }
+
     if not written.has(',') or written == number.with_commas() { return number }
   }
 
