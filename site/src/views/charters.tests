@@ -1,6 +1,7 @@
 import test_tabs { BrowserTab, css, open_tab }
 import ../helpers { open_with, quartet, readings, save_as }
 import ../rules/charter { Blend }
+import ../rules/roster_text
 
 with test_tabs
 
@@ -122,4 +123,18 @@ test "a charter's head count is never stated as more people than there are" {
   var start = quartet()
   start.rules.head_count = 9
   expect open_with(start).has_text(css(".draft .clause"), "and at least 4 people.")
+}
+
+test "a charter says why a lighter bloc has a veto and a heavier person hasn't" {
+  var start = quartet()
+  start.roster =
+    roster_text.parse("Ann,,0,35\nB,Acme,0,10\nC,Acme,0,10\nD,Acme,0,10\nE,,0,5\nF,,0,5")
+  start.rules.head_count = 4
+  tab = open_with(start)
+  save_as(tab, "Four heads")
+  tab.type("Head count", "0")
+  expect tab.texts(css(".saved .together dd")) == ["Acme bloc", "nobody"]
+  expect tab.texts(css(".outcome .lift")) == [
+    "Acme bloc has less weight than Ann but more power, because it brings 3 people to the head count.",
+  ]
 }
