@@ -1,6 +1,8 @@
 import test_tabs { BrowserTab, css, open_tab }
-import ../helpers { open_with, quartet, readings, save_as }
+import ../helpers { open_group, open_with, quartet, readings, save_as }
 import ../rules/charter { Blend }
+import ../rules/founders { Founder }
+import ../rules/model
 import ../rules/roster_text
 
 with test_tabs
@@ -137,4 +139,32 @@ test "a charter says why a lighter bloc has a veto and a heavier person hasn't" 
   expect tab.texts(css(".outcome .lift")) == [
     "Acme bloc has less weight than Ann but more power, because it brings 3 people to the head count.",
   ]
+}
+
+test "wherever a bloc's power is shown, it has the main picture's notes" {
+  set_time_limit(120s)
+
+  // Two rich independents and a head count make it likely that Acme is lifted.
+  var group = model.draw_group(u64(each(0..8)), 8)
+  for at, dollars in [1_000_000, 900_000] {
+    group.people[at] = Founder { name: "Rich {at}", hours: 20_000, dollars }
+  }
+
+  for edit person in group.people[2..5] {
+    person = Founder { ..person, employer: "Acme", dollars: 100 }
+  }
+
+  group.together = ["Acme"]
+  group.rules.blend = Blend { equal: 25, work: 5, money: 70 }
+  group.rules.head_count = each(0, 6)
+  tab = open_group(group)
+  save_as(tab, "Saved")
+  tab.click(css("#charters button", text: "Acme"))
+  tab.resize(390, 800)
+  notes = tab.texts(css("#mismatch .why"))
+  for place in [".draft .together", ".saved .together", ".glance"] {
+    expect tab.texts(css("{place} .lift")) == notes
+  }
+
+  expect tab.count(css(".apart .lift")) == 0
 }
