@@ -1,6 +1,7 @@
 // Puts rules and names into words.
 import ./rules/assembly { Seat }
 import ./rules/charter { Basis, Majority, Rules }
+import ./rules/findings { Lift }
 import ./rules/founders { Founder }
 
 pub fn listed(items: [Text]) -> Text {
@@ -17,6 +18,11 @@ pub fn people(count: Int) -> Text { count.with_noun("person", "people") }
 pub fn full_name(seat: Seat, roster: [Founder]) -> Text {
   if not seat.is_bloc() { return seat.name }
   "{seat.name} ({seat.members.map(member => roster[member].name).join(", ")})"
+}
+
+pub fn lift_note(lift: Lift, seats: [Seat]) -> Text {
+  (bloc, heavier) = (seats[lift.bloc], seats[lift.heavier])
+  "{bloc.name} has less weight than {heavier.name} but more power, because it brings {people(bloc.members.size)} to the head count."
 }
 
 pub table majority(needed: Majority) -> Text {

@@ -141,10 +141,10 @@ test "a charter says why a lighter bloc has a veto and a heavier person hasn't" 
   ]
 }
 
-test "wherever a bloc's power is shown, it has the main picture's notes" {
+test "every bar of a bloc's power has the main picture's notes" {
   set_time_limit(120s)
 
-  // Two rich independents and a head count make it likely that Acme is lifted.
+  // Beside two rich independents, the head count lifts Acme in some of these groups.
   var group = model.draw_group(u64(each(0..8)), 8)
   for at, dollars in [1_000_000, 900_000] {
     group.people[at] = Founder { name: "Rich {at}", hours: 20_000, dollars }

@@ -67,10 +67,7 @@ view Mismatch() {
       <p>"Everyone’s power is within a point of their weight."</p>
     }
     for lift in findings.lifted_by_heads(state.current) key lift.bloc {
-      (bloc, heavier) = (state.current.seats[lift.bloc], state.current.seats[lift.heavier])
-      <p class="why">
-        "{bloc.name} has less weight than {heavier.name} but more power, because it brings {wording.people(bloc.members.size)} to the head count."
-      </p>
+      <p class="why">{wording.lift_note(lift, state.current.seats)}</p>
     }
   </section>
 }

@@ -11,3 +11,4 @@ strong { font: 600 1.35rem / 1 var(--font-heading); }
 dl { display: grid; grid-template-columns: 3rem 1fr; gap: 0.1rem 0.5rem; margin: 0; color: var(--muted-foreground); }
 dt, dd { margin: 0; font-size: inherit; font-weight: 400; overflow-wrap: anywhere; }
 .alarming { color: var(--veto); font-weight: 600; }
+.lift { color: var(--muted-foreground); overflow-wrap: anywhere; }

@@ -52,6 +52,9 @@ pub view PowerSummary(of: Assembly, featured: Str) {
     <Named label="Veto" seats={findings.blockers(of)}/>
     <Named label="No say" seats={findings.powerless(of)}/>
   </dl>
+  for lift in findings.lifted_by_heads(of) key lift.bloc {
+    <p class="lift">{wording.lift_note(lift, of.seats)}</p>
+  }
 }
 
 fn is_featured(seat: Seat, employer: Str) -> Bool {
