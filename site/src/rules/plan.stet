@@ -22,6 +22,14 @@ pub fn Plan.save_charter(edit self, name: Str) {
     name_key(other.name) == name_key(name) or @charters.has(other)
   }
 
+  // It adds a charter just when the name is free, and makes up no other.
+  claim @charters.size
+    == old @charters.size
+      + Int(every other in old @charters { name_key(other.name) != name_key(name) })
+  claim every kept in @charters {
+    (old @charters).has(kept) or kept == Charter { name, rules: @rules }
+  }
+
   claim identical(self, Plan { ..old self, charters: @charters })
 
   saved = Charter { name, rules: @rules }
@@ -34,6 +42,9 @@ pub fn Plan.save_charter(edit self, name: Str) {
 
 // A bloc that has lost its people is forgotten, so that it doesn't come back unasked.
 pub fn Plan.set_roster(edit self, roster: Roster) {
+  // A change of founders never costs a charter, or the rules that are being drafted.
+  claim identical(self, Plan { ..old self, roster, together: @together })
+
   @roster = roster
   @together.retain(employer => founders.staff_size(roster, employer) > 1)
 }
