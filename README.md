@@ -11,6 +11,24 @@ It's written in Stet, whose pages are experimental. It has only been tried in Ch
     stet prove
     stet release        # writes the site to site/dist
 
+## Questions for the owner
+
+1. **Does "more weight never shows less power" cover a bloc?** With a head count, it can't while the
+   count is exact. Say that Ann gives $35, three people from Acme $10 each, and two others $5 each,
+   and that passing takes over half of the money and four people. Acme's bloc has 40% of the weight
+   and a veto, and Ann has 46.7% and none. The page shows the true figures, with a note. The
+   alternative is to count a bloc as one head, which keeps the promise but isn't how people would vote.
+2. **What should a head count do when the group shrinks?** Seven of twelve stays seven, so with four
+   founders it means everyone, and is shown as "at least 4 people". A charter that's saved then holds
+   seven, and reads "at least 5" once someone joins. It could hold what was shown, or be a fraction.
+3. **Is the saved work safe enough?** A browser that's killed loses its last saves: seconds' worth
+   when tried, and up to a minute by Stet's guide. A deleted charter is gone once its Undo has passed.
+   Stet's `:unsent` area outlasts a crash, but everyone's saved plan would have to be moved there.
+4. **Should a near miss show more digits?** A trial vote with 59.99% in favor is shown as "60.0%"
+   beside "needs 60%", and rightly fails. In the same way, a bloc's note can say "less weight" beside
+   two figures that look equal.
+5. **Are the limits below high enough?** The brief sets none on hours, money or the length of a name.
+
 ## Using it
 
 - **Set the rules.** Blend equal votes, work and money with the triangle or the sliders, and choose
@@ -31,16 +49,26 @@ The brief leaves these open, so they were decided here.
 
 - **A bloc is one voter,** with all its members' weight and heads. Its members show no power of
   their own, since any split of the bloc's could break rule 3. With a head count, a bloc can truly
-  have more power than a heavier voter who brings fewer people. A note beside the main picture says
-  so for each such bloc, even if the difference is too small to show in the rounded figures.
+  have more power than a heavier voter who brings fewer people. A note says so for each such bloc,
+  beside the main picture and under a charter's bar, even if the difference is too small to show in
+  the rounded figures. The chart of majorities has no such notes.
 - A charter holds only rules, and is always tried on the current founders.
 - A majority is over half, two thirds, or at least a whole percentage from 51 to 100. Nobody abstains.
 - A head count is a number of people. If it's more than there are, it asks for everyone.
 - If nobody has given any work, or any money, that part of the blend is shared equally.
 - A founder can have up to 20,000 hours and $1,000,000, so that exact weights stay fast to count.
-- Names and employers have up to 24 characters, and are compared without regard to case.
+- Names and employers have up to 24 characters, and are compared without regard to case. Any
+  run of spaces in a typed or pasted name becomes one plain space.
+- A pasted list has its columns in the order name, employer, hours, dollars, and may stop after any
+  of them. Its first line is taken for headings if it has one of those words and no number. Headings
+  in another order are refused, and so are a dollar sign in the hours, an amount with a leading zero,
+  and a number as the employer on a line of fewer than four entries. Between commas, "1,200" is two
+  entries.
+- If Undo or another tab changes a founder whose form is open, that form can't be saved. An open list
+  warns once before it replaces founders that have changed.
 - Opening a link replaces the founders and the rules, and keeps the charters of both plans. A shared
-  charter is numbered if its name is taken by one with other rules.
+  charter is numbered if its name is taken by one with other rules. Someone who has changed nothing
+  in the example gets just the shared plan.
 - Undo lasts for ten seconds, or until the next change in any tab.
 
 ## What's proved
@@ -86,11 +114,15 @@ What founders choose their rules from:
 - **A rounded share** is within 0.05 points of the truth, and is only 0% or 100% if it really is
   (share.stet).
 
-Saved charters:
+Saved work:
 
 - **Opening a link loses no charter.** Your own are unchanged, each shared one is there with its
-  rules and its name, perhaps numbered, and none is made up. Saving a charter replaces only one of
-  the same name (plan.stet).
+  rules and its name, perhaps numbered, and none is made up. If your whole plan is still the example,
+  only the shared ones are left (plan.stet).
+- **Saving a charter** replaces one of the same name if there is one, and touches no other. Changing
+  the founders leaves the charters and the rules alone (plan.stet).
+- **Editing a founder** never adds a voter or overwrites anyone else, and is refused if that founder
+  has since been changed or removed (founders.stet).
 - **The page starts over only after a yes** (site/src/app.stet). This one relies on Stet's
   experimental model of a page.
 
@@ -99,7 +131,8 @@ Saved charters:
 - Working out an assembly, a charter's comparison or the chart's figures is proved to end without a
   panic, for any valid roster and rules. That leaves out running out of memory or stack, and the
   count recurses only once for each voter. The other claims are about calls that return.
-- Whether two names are the same is left to Stet's `unicode.name_key`.
+- Whether two names are the same is left to Stet's `unicode.name_key`. It tells apart two that look
+  alike but differ in an invisible character, such as a zero-width space.
 - Nothing is proved about the JavaScript that Stet generates.
 
 ## What's checked as it runs
@@ -116,7 +149,9 @@ these is refused.
 - That the advice joins neighboring majorities into one range.
 - That numbering a shared charter comes to an end, that it never gives two charters one name, and
   that opening a link twice adds nothing more.
-- The forms, pasted lists, the blocs' switches, saving, Undo, and writing and reading links.
+- That a link asks before it replaces your founders and rules, and that a shared charter is only
+  numbered when its name is taken.
+- The forms, pasted lists, the blocs' switches, saving, deleting, Undo, and writing and reading links.
 
 rules/model.tests is a plain model that shares no arithmetic with the code. Generated groups of one
 to fourteen people are compared with it, with several blocs, head counts and amounts at the limits.
