@@ -18,7 +18,8 @@ pub view ListForm(on.close) {
 
     if state.roster != @known {
       @known = state.roster
-      @problem = "The founders were changed while this was open. Press again to replace them anyway."
+      @problem =
+        "The founders were changed while this was open. Press again to replace them anyway."
       return
     }
 
