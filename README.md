@@ -11,24 +11,6 @@ It's written in Stet, whose pages are experimental. It has only been tried in Ch
     stet prove
     stet release        # writes the site to site/dist
 
-## Questions for the owner
-
-1. **Does "more weight never shows less power" cover a bloc?** With a head count, it can't while the
-   count is exact. Say that Ann gives $35, three people from Acme $10 each, and two others $5 each,
-   and that passing takes over half of the money and four people. Acme's bloc has 40% of the weight
-   and a veto, and Ann has 46.7% and none. The page shows the true figures, with a note. The
-   alternative is to count a bloc as one head, which keeps the promise but isn't how people would vote.
-2. **What should a head count do when the group shrinks?** Seven of twelve stays seven, so with four
-   founders it means everyone, and is shown as "at least 4 people". A charter that's saved then holds
-   seven, and reads "at least 5" once someone joins. It could hold what was shown, or be a fraction.
-3. **Is the saved work safe enough?** A browser that's killed loses its last saves: seconds' worth
-   when tried, and up to a minute by Stet's guide. A deleted charter is gone once its Undo has passed.
-   Stet's `:unsent` area outlasts a crash, but everyone's saved plan would have to be moved there.
-4. **Should a near miss show more digits?** A trial vote with 59.99% in favor is shown as "60.0%"
-   beside "needs 60%", and rightly fails. In the same way, a bloc's note can say "less weight" beside
-   two figures that look equal.
-5. **Are the limits below high enough?** The brief sets none on hours, money or the length of a name.
-
 ## Using it
 
 - **Set the rules.** Blend equal votes, work and money with the triangle or the sliders, and choose
@@ -43,13 +25,14 @@ It's written in Stet, whose pages are experimental. It has only been tried in Ch
 
 1. Coalitions are counted exactly, for up to fourteen voters.
 2. Anyone who can block every proposal alone, or whose vote never matters, is named.
-3. A member with more weight never shows less power than one with less.
+3. Among people who vote for themselves, more weight never shows less power.
+4. Every plan and link that opened before still opens.
 
-The brief leaves these open, so they were decided here.
+These fill in what the brief leaves open.
 
 - **A bloc is one voter,** with all its members' weight and heads. Its members show no power of
-  their own, since any split of the bloc's could break rule 3. With a head count, a bloc can truly
-  have more power than a heavier voter who brings fewer people. A note says so for each such bloc,
+  their own, since any split of the bloc's could break rule 3. It keeps its true figures, so with a
+  head count it can have more power than a heavier voter who brings fewer people. A note says so for each such bloc,
   beside the main picture and under a charter's bar, even if the difference is too small to show in
   the rounded figures. The chart of majorities has no such notes.
 - A charter holds only rules, and is always tried on the current founders.
@@ -69,14 +52,16 @@ The brief leaves these open, so they were decided here.
 - Opening a link replaces the founders and the rules, and keeps the charters of both plans. A shared
   charter is numbered if its name is taken by one with other rules. Someone who has changed nothing
   in the example gets just the shared plan.
-- Undo lasts for ten seconds, or until the next change in any tab.
+- Undo lasts for ten seconds, or until the next change in any tab. After that, a deletion is final.
+- A browser that's killed may lose its last saves: seconds' worth when tried, and up to a minute by
+  Stet's guide.
 
 ## What's proved
 
 These hold for every input. The claims are in site/src/rules/, and they stop at the figures and the
 lists that the views are given.
 
-The three rules:
+The first three rules:
 
 - **The count is exact.** Each voter's count equals the number of coalitions in which they're
   decisive, from a list that has every coalition just once (banzhaf.stet).
