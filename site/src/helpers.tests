@@ -58,6 +58,12 @@ pub fn readings(tab: BrowserTab) -> List<Text> { tab.texts(css(".slider strong")
 
 pub fn switch_vote(tab: BrowserTab, name: Str) { tab.click(css(".vote .name", text: name)) }
 
+pub fn paste_list(tab: BrowserTab, list: Str) {
+  tab.click("Type or paste a list")
+  tab.type("Founders, one to a line", list)
+  tab.click("Use this list")
+}
+
 pub fn save_as(tab: BrowserTab, name: Str) {
   tab.type("Charter’s name", name)
   tab.press("enter")

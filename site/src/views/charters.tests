@@ -1,5 +1,5 @@
 import test_tabs { BrowserTab, css, open_tab }
-import ../helpers { open_group, open_with, quartet, readings, save_as }
+import ../helpers { open_group, open_with, paste_list, quartet, readings, save_as }
 import ../rules/charter { Blend }
 import ../rules/founders { Founder }
 import ../rules/model
@@ -121,10 +121,22 @@ test "Undo can't erase another tab's work" {
   expect not first.is_visible("Undo") and saved_names(first)[0] == "Theirs"
 }
 
-test "a charter's head count is never stated as more people than there are" {
-  var start = quartet()
-  start.rules.head_count = 9
-  expect open_with(start).has_text(css(".draft .clause"), "and at least 4 people.")
+test "a head count that's more than there are founders is shown, and said to mean everyone" {
+  tab = open_tab("/")
+  tab.type("Head count", "7")
+  paste_list(tab, "Ann\nBob\nCal\nDot")
+  save_as(tab, "Ours")
+  ours = css(".saved:nth-child(2) .clause")
+  rule = "Weight is 10% equal, 45% work and 45% money. Passing takes at least two thirds of it, and at least 7 people"
+  expect tab.texts(ours) == ["{rule}, which today means everyone."]
+  expect readings(tab)[4] == "7, so everyone"
+  expect tab.texts(css("#blockers .names")) == ["Ann, Bob, Cal and Dot"]
+  expect tab.is_visible("needs 4")
+
+  paste_list(tab, "Ann\nBob\nCal\nDot\nEve")
+  expect tab.texts(ours) == ["{rule}, which today means everyone."]
+  paste_list(tab, "Ann\nBob\nCal\nDot\nEve\nFay\nGus")
+  expect tab.texts(ours) == ["{rule}."] and readings(tab)[4] == "7 of 7 people"
 }
 
 test "a charter says why a lighter bloc has a veto and a heavier person hasn't" {
