@@ -59,6 +59,9 @@ expect advice([(:more_than_half, :at_least(55)), (:two_thirds, :two_thirds)])
 
 // The rules as a charter would state them, for a group of this size.
 pub fn clause(rules: Rules, group_size: Size) -> Text {
+  // Founders agree to these words, so they give the number that's held, whoever joins or leaves.
+  claim rules.head_count == 0 or result.contains(", and at least {people(rules.head_count)}")
+
   used = Basis.all.filter(basis => rules.blend.part(basis) > 0)
   parts = used.map(basis => "{rules.blend.part(basis)}% {basis.name}")
   at_least = if rules.majority is :more_than_half { "" } else { "at least " }

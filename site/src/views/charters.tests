@@ -139,6 +139,23 @@ test "a head count that's more than there are founders is shown, and said to mea
   expect tab.texts(ours) == ["{rule}."] and readings(tab)[4] == "7 of 7 people"
 }
 
+test "the sentences and the slider give the head count that's held, as founders come and go" {
+  set_time_limit(120s)
+  (held, words) = each((1, "1 person"), (2, "2 people"), (5, "5 people"), (14, "14 people"))
+  var start = quartet()
+  start.rules.head_count = held
+  tab = open_with(start)
+  save_as(tab, "Held")
+  for size in [1, held + 1, held - 1, held].filter(size => 1 <= size <= 14) {
+    paste_list(tab, List.filled_by(size, at => "P{at}").join("\n"))
+    ending = if size < held { ", which today means everyone." } else { "." }
+    rule = "Weight is 100% money. Passing takes over half of it, and at least {words}{ending}"
+    expect tab.texts(css(".clause")) == [rule, rule]
+    expect readings(tab)[4]
+      .starts_with(if size < held { "{held}, so everyone" } else { "{held} of {size} " })
+  }
+}
+
 test "a charter says why a lighter bloc has a veto and a heavier person hasn't" {
   var start = quartet()
   start.roster =
