@@ -26,7 +26,8 @@ It's written in Stet, whose pages are experimental. It has only been tried in Ch
 1. Coalitions are counted exactly, for up to fourteen voters.
 2. Anyone who can block every proposal alone, or whose vote never matters, is named.
 3. Among people who vote for themselves, more weight never shows less power.
-4. Every plan and link that opened before still opens.
+4. The rules' sentence always gives the head count that they hold, whoever joins or leaves.
+5. Every plan and link that opened before still opens.
 
 These fill in what the brief leaves open.
 
@@ -37,7 +38,8 @@ These fill in what the brief leaves open.
   the rounded figures. The chart of majorities has no such notes.
 - A charter holds only rules, and is always tried on the current founders.
 - A majority is over half, two thirds, or at least a whole percentage from 51 to 100. Nobody abstains.
-- A head count is a number of people. If it's more than there are, it asks for everyone.
+- A head count is a number of people, and keeps that number. If it's more than there are, it asks for
+  everyone, and the rules' sentence and the slider say so. The slider only sets up to as many as there are.
 - If nobody has given any work, or any money, that part of the blend is shared equally.
 - A founder can have up to 20,000 hours and $1,000,000, so that exact weights stay fast to count.
 - Names and employers have up to 24 characters, and are compared without regard to case. Any
@@ -58,8 +60,8 @@ These fill in what the brief leaves open.
 
 ## What's proved
 
-These hold for every input. The claims are in site/src/rules/, and they stop at the figures and the
-lists that the views are given.
+These hold for every input. Nearly all the claims are in site/src/rules/, and they stop at the
+figures, lists and sentences that the views are given.
 
 The first three rules:
 
@@ -94,6 +96,7 @@ What founders choose their rules from:
 - **The chart's figures** cover every majority, in order, and give each voter their own power at
   each. The advice's ranges cover just the majorities with no veto and no wasted vote (sweep.stet,
   charter.stet).
+- **The rules' sentence** has the head count that they hold, in a group of any size (wording.stet).
 - **The widest gap** is the widest between the rounded figures, and is left out only if all of them
   are under a point (findings.stet).
 - **A rounded share** is within 0.05 points of the truth, and is only 0% or 100% if it really is

@@ -3,6 +3,7 @@ import ./rules/assembly { Seat }
 import ./rules/charter { Basis, Majority, Rules }
 import ./rules/findings { Lift }
 import ./rules/founders { Founder }
+import ./rules/game { Heads }
 
 pub fn listed(items: [Text]) -> Text {
   if items.size <= 1 { return items.join("") }
@@ -65,7 +66,12 @@ pub fn clause(rules: Rules, group_size: Size) -> Text {
   used = Basis.all.filter(basis => rules.blend.part(basis) > 0)
   parts = used.map(basis => "{rules.blend.part(basis)}% {basis.name}")
   at_least = if rules.majority is :more_than_half { "" } else { "at least " }
-  heads = rules.heads_needed(group_size)
-  also = if heads == 0 { "" } else { ", and at least {people(heads)}" }
-  "Weight is {listed(parts)}. Passing takes {at_least}{majority(rules.majority)} of it{also}."
+  also = if rules.head_count == 0 { "" } else { ", and at least {people(rules.head_count)}" }
+  today = if rules.head_count > group_size { ", which today means everyone" } else { "" }
+  "Weight is {listed(parts)}. Passing takes {at_least}{majority(rules.majority)} of it{also}{today}."
+}
+
+pub fn head_count(held: Heads, group_size: Size) -> Text {
+  if held == 0 { return "none" }
+  if held > group_size { "{held}, so everyone" } else { "{held} of {people(group_size)}" }
 }

@@ -84,12 +84,10 @@ view MajoritySlider() {
 }
 
 view HeadCountSlider() {
-  live needed = state.current.game.heads_needed
-
   <Slider
     label="Head count"
-    reading={if @needed == 0 { "none" } else { "{@needed} of {wording.people(state.roster.size)}" }}
-    position={@needed}
+    reading={wording.head_count(state.rules.head_count, state.roster.size)}
+    position={state.current.game.heads_needed}
     last={state.roster.size}
     on.slide={state.set_head_count(value)}
   />
