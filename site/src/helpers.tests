@@ -1,10 +1,12 @@
 // What the page tests share.
 import json
 import test_tabs { BrowserTab, css }
-import ./rules/charter { Blend, Rules }
+import ./rules/charter { Blend, Majority, Rules }
 import ./rules/founders { Founder }
+import ./rules/game { Heads }
 import ./rules/model { Group }
 import ./rules/plan { Plan }
+import ./rules/roster_text
 
 // Four people whose coalitions can be counted by hand. By money alone they have 40, 30, 20 and 10
 // percent of the weight, and by work alone the reverse. They aren't listed in either order.
@@ -24,6 +26,12 @@ pub fn quartet() -> Plan {
       head_count: 0,
     },
   }
+}
+
+// The founders in this list, weighted by money alone.
+pub fn by_money(list: Str, majority: Majority = :more_than_half, head_count: Heads = 0) -> Plan {
+  rules = Rules { ..quartet().rules, majority, head_count }
+  Plan { ..quartet(), roster: roster_text.parse(list), rules }
 }
 
 pub fn open_with(start: Plan, browser: Str = "tab") -> BrowserTab {

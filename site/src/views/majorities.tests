@@ -1,5 +1,5 @@
-import test_tabs { css }
-import ../helpers { open_group, open_with, quartet, readings }
+import test_tabs { css, open_tab }
+import ../helpers { by_money, open_group, open_with, quartet, readings }
 import ../rules/charter { Rules, majorities }
 import ../rules/model { Group, Standing }
 import ../wording
@@ -84,5 +84,25 @@ test "a majority can waste a vote without giving anyone a veto" {
   expect tab.texts(css(".findings section > .why")) == [
     "Any one voter can be outvoted by the rest.",
     "However the others vote, the result is already settled.",
+  ]
+}
+
+test "the chart explains a bloc that's lifted at other majorities than the chosen one" {
+  list = "Ann,,0,35\nBob,Acme,0,10\nCal,Acme,0,10\nDot,Acme,0,10\nEve,,0,5\nFay,,0,5"
+  tab = open_with(by_money(list, majority: :two_thirds, head_count: 4))
+  tab.click("Acme votes together")
+  note = "With a majority from over half to 53%, Acme bloc has more power than a heavier voter, because it brings 3 people to the head count."
+  expect tab.count(css("#mismatch .why")) == 0
+  expect tab.texts(css("#majorities .lift")) == [note] and tab.is_visible(note)
+  tab.type("Head count", "0")
+  expect tab.count(css("#majorities .lift")) == 0
+}
+
+test "the chart explains the example's Fernwood bloc" {
+  tab = open_tab("/")
+  tab.type("Head count", "7")
+  tab.click("Fernwood votes together")
+  expect tab.texts(css("#majorities .lift")) == [
+    "With a majority from over half to 61%, Fernwood bloc has more power than a heavier voter, because it brings 3 people to the head count.",
   ]
 }
