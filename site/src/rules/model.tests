@@ -53,6 +53,18 @@ pub fn Group.standings(self) -> List<Standing> {
   })
 }
 
+// The names of the voters who are decisive more often than some voter with more weight.
+pub fn Group.lifted(self) -> List<Text> {
+  voters = @standings()
+
+  // Every weight is a fraction with the same bottom.
+  lifted = voters.filter(voter => voters.any(other => {
+    @weight(other.members).0 > @weight(voter.members).0 and other.decisive < voter.decisive
+  }))
+
+  lifted.map(voter => voter.name)
+}
+
 fn includes(coalition: Int, voter: Size) -> Bool { ((coalition >> voter) & 1) == 1 }
 
 pub fn Group.staff(self, employer: Str) -> List<Size> {

@@ -106,3 +106,44 @@ test "the chart explains the example's Fernwood bloc" {
     "With a majority from over half to 61%, Fernwood bloc has more power than a heavier voter, because it brings 3 people to the head count.",
   ]
 }
+
+// Such as "from over half to 55%, or of 60%", given a flag for each majority.
+fn ranges_of(flags: [Bool]) -> Text {
+  var text = ""
+  for at, majority in majorities {
+    if not flags[at] { continue }
+    (is_first, is_last) = (at == 0 or not flags[at - 1], flags.get(at + 1) != true)
+    if is_first and not text.is_empty() { text.add(", or ") }
+    if is_first {
+      text.add("{if is_last { "of" } else { "from" }} {wording.majority(majority)}")
+    }
+
+    if is_last and not is_first { text.add(" to {wording.majority(majority)}") }
+  }
+
+  text
+}
+
+// Among these groups are no lifted bloc, two of them, a lone majority and several ranges.
+test "the chart has a note for just the blocs and the majorities that the model finds lifted" {
+  set_time_limit(120s)
+  var group = model.draw_group(each(0, 43, 60, 91, 137, 140), 9)
+  group.together = ["Acme", "Bolt", "Cove"]
+  group.rules.head_count = 5
+  lifted = majorities.map(majority => {
+    Group { ..group, rules: Rules { ..group.rules, majority } }.lifted()
+  })
+
+  (tab, standings) = (open_group(group), group.standings())
+  var notes = List<Text>()
+  for name in tab.texts(css(".ribbons .name")) {
+    ranges = ranges_of(lifted.map(column => column.has(name)))
+    if ranges.is_empty() { continue }
+    voter = standings.first_where(it => it.name == name) else panic("a voter is made up")
+    notes.push(
+      "With a majority {ranges}, {name} has more power than a heavier voter, because it brings {voter.members.size} people to the head count."
+    )
+  }
+
+  expect tab.texts(css("#majorities .lift")) == notes
+}
