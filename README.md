@@ -27,7 +27,8 @@ It's written in Stet, whose pages are experimental. It has only been tried in Ch
 2. Anyone who can block every proposal alone, or whose vote never matters, is named.
 3. Among people who vote for themselves, more weight never shows less power.
 4. The rules' sentence always gives the head count that they hold, whoever joins or leaves.
-5. Every plan and link that opened before still opens.
+5. Wherever a lighter voter is shown with more power than a heavier one, the page says why.
+6. Every plan and link that opened before still opens.
 
 These fill in what the brief leaves open.
 
@@ -35,7 +36,8 @@ These fill in what the brief leaves open.
   their own, since any split of the bloc's could break rule 3. It keeps its true figures, so with a
   head count it can have more power than a heavier voter who brings fewer people. A note says so for each such bloc,
   beside the main picture and under a charter's bar, even if the difference is too small to show in
-  the rounded figures. The chart of majorities has no such notes.
+  the rounded figures. The chart of majorities has a note for each bloc that's lifted at any
+  majority, which says at which ones.
 - A charter holds only rules, and is always tried on the current founders.
 - A majority is over half, two thirds, or at least a whole percentage from 51 to 100. Nobody abstains.
 - A head count is a number of people, and keeps that number. If it's more than there are, it asks for
@@ -77,7 +79,9 @@ The first three rules:
   and after rounding. The same goes for blocs, unless there's a head count and the lighter voter has
   more people (assembly.stet).
 - **That exception is always found.** Every voter who has more power than a heavier one is listed
-  once for a note, and is a bloc that brings more people to a head count (findings.stet).
+  once for a note, and is a bloc that brings more people to a head count (findings.stet). For the
+  chart, a voter's ranges cover just the majorities at which that's so, and the reason is always a head
+  count (sweep.stet).
 
 What goes into the count:
 
@@ -134,7 +138,7 @@ these is refused.
 - That the views pass the right values to the proved functions, and all that they draw or put into
   words. Page tests read it back for four people whose coalitions were counted by hand.
 - The weights in the table of founders, and the map of coalitions.
-- That the advice joins neighboring majorities into one range.
+- That the advice and the chart's notes join neighboring majorities into one range.
 - That numbering a shared charter comes to an end, that it never gives two charters one name, and
   that opening a link twice adds nothing more.
 - That a link asks before it replaces your founders and rules, and that a shared charter is only

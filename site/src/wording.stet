@@ -44,7 +44,19 @@ pub fn advice(stretches: [(Majority, Majority)]) -> Text {
     return "With these weights and this head count, every majority gives someone a veto or leaves someone with no say."
   }
 
-  ranges = stretches.map(((first, last)) => {
+  "Nobody has a veto and every vote matters with a majority {ranges(stretches)}."
+}
+
+expect advice([(:more_than_half, :at_least(55)), (:two_thirds, :two_thirds)])
+  == "Nobody has a veto and every vote matters with a majority from over half to 55%, or of two thirds."
+
+// Each stretch is the first and last of a run of majorities at which the bloc is lifted.
+pub fn chart_note(bloc: Seat, stretches: [(Majority, Majority)]) -> Text {
+  "With a majority {ranges(stretches)}, {bloc.name} has more power than a heavier voter, because it brings {people(bloc.members.size)} to the head count."
+}
+
+fn ranges(stretches: [(Majority, Majority)]) -> Text {
+  worded = stretches.map(((first, last)) => {
     if first == last {
       "of {majority(first)}"
     } else {
@@ -52,11 +64,8 @@ pub fn advice(stretches: [(Majority, Majority)]) -> Text {
     }
   })
 
-  "Nobody has a veto and every vote matters with a majority {ranges.join(", or ")}."
+  worded.join(", or ")
 }
-
-expect advice([(:more_than_half, :at_least(55)), (:two_thirds, :two_thirds)])
-  == "Nobody has a veto and every vote matters with a majority from over half to 55%, or of two thirds."
 
 // The rules as a charter would state them, for a group of this size.
 pub fn clause(rules: Rules, group_size: Size) -> Text {

@@ -1,4 +1,6 @@
 .advice { margin: 0; font-weight: 600; }
+.lift { margin: 0.5rem 0 0; color: var(--muted-foreground); font-size: 0.85rem; overflow-wrap: anywhere; }
+.chart + .lift { margin-top: 2.25rem; }
 
 .chart {
   --plot: 16rem;

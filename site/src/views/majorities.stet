@@ -46,6 +46,10 @@ pub view Majorities() {
       </div>
       <div class="strip-names"><span>"A veto"</span><span>"No say"</span></div>
     </div>
+    for at, seat in state.current.seats key at {
+      stretches = sweep.lifted_stretches(@stops, @voters, at)
+      if not stretches.is_empty() { <p class="lift">{wording.chart_note(seat, stretches)}</p> }
+    }
   </section>
 }
 
