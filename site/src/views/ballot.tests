@@ -1,5 +1,6 @@
 import test_tabs { css }
-import ../helpers { open_with, quartet, switch_vote }
+import ../helpers { by_money, open_with, quartet, switch_vote }
+import ../rules/charter { Majority }
 
 with test_tabs
 
@@ -45,4 +46,24 @@ test "a trial vote outlasts a bloc forming and a founder leaving" {
   expect tab.texts(css(".vote[aria-pressed=false] .name")) == ["Acme bloc"]
   tab.click("Remove Bob")
   expect tab.is_visible("100% of the weight in favor")
+}
+
+const near_the_line: List<(Int, Int, Majority, Text, Bool)> = [
+  (66_660, 33_340, :two_thirds, "Just under two thirds", false),
+  (2, 1, :two_thirds, "66.7%", true),
+  (50_001, 49_999, :more_than_half, "Just over half", true),
+  (1, 1, :more_than_half, "50.0%", false),
+  (5999, 4001, :at_least(60), "Just under 60%", false),
+  (5994, 4006, :at_least(60), "59.9%", false),
+  (99_999, 1, :at_least(100), ">99.9%", false),
+]
+
+test "a vote that only rounds to the majority's line says which side it's on" {
+  (ann, bob, majority, label, passes) = near_the_line[each(0..7)]
+  tab = open_with(by_money("Ann,,0,{ann}\nBob,,0,{bob}", majority: majority))
+  switch_vote(tab, "Bob")
+  expect tab.texts(css(".meter strong")) == ["{label} of the weight in favor"]
+  expect tab.is_visible(
+    if passes { "The proposal passes." } else { "It fails: too little weight." }
+  )
 }

@@ -1,5 +1,5 @@
 import test_tabs { css, open_tab }
-import ../helpers { named, open_with, quartet, readings, ribbon_labels }
+import ../helpers { by_money, named, open_with, quartet, readings, ribbon_labels }
 import ../rules/charter { Blend }
 import ../rules/roster_text
 
@@ -84,7 +84,29 @@ test "a lifted bloc is explained even if it's lighter by too little to show" {
   tab = open_with(start)
   expect ribbon_labels(tab) == ["Ann 45.5% 20.0%", "Acme bloc 45.5% 60.0%", "Dot 9.1% 20.0%"]
   expect tab.texts(css("#mismatch .why")) == [
-    "Acme bloc has less weight than Ann but more power, because it brings 2 people to the head count.",
+    "Acme bloc has less weight than Ann but more power, because it brings 2 people to the head count. Rounding hides the difference.",
+  ]
+}
+
+test "a note says that rounding hides the difference, beside the picture and under the bar" {
+  list = "Ann,,0,5001\nBob,Acme,0,2000\nCal,Acme,0,2000\nDot,Acme,0,1000\nEve,,0,2000\nFay,,0,2000"
+  tab = open_with(by_money(list, head_count: 4))
+  tab.click("Acme votes together")
+  note = "Acme bloc has less weight than Ann but more power, because it brings 3 people to the head count. Rounding hides the difference."
+  expect tab.texts(css(".ribbons .weight .figure"))[..2] == ["35.7%", "35.7%"]
+  expect tab.texts(css("#mismatch .why")) == [note]
+  expect tab.texts(css(".draft .together .lift")) == [note]
+}
+
+test "a note says so too if it's the powers that round to the same figure" {
+  // The bloc is decisive 701 times, and P11 697 times.
+  dollars = [7, 3, 8, 14, 3, 10, 16, 30, 19, 7, 2, 11, 26, 3]
+  lines = List.filled_by(14, at => "P{at},{if at < 2 { "Acme" } else { "" }},0,{dollars[at]}")
+  tab = open_with(by_money(lines.join("\n"), head_count: 6))
+  tab.click("Acme votes together")
+  expect ribbon_labels(tab).has("P11 6.9% 6.9%") and ribbon_labels(tab).has("Acme bloc 6.3% 6.9%")
+  expect tab.texts(css("#mismatch .why")) == [
+    "Acme bloc has less weight than P11 but more power, because it brings 2 people to the head count. Rounding hides the difference.",
   ]
 }
 
