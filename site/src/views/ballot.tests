@@ -1,6 +1,7 @@
 import test_tabs { css }
 import ../helpers { by_money, open_with, quartet, switch_vote }
 import ../rules/charter { Majority }
+import ../rules/model { percent_text }
 
 with test_tabs
 
@@ -66,4 +67,41 @@ test "a vote that only rounds to the majority's line says which side it's on" {
   expect tab.is_visible(
     if passes { "The proposal passes." } else { "It fails: too little weight." }
   )
+}
+
+// Each majority, with its line in words and in dollars out of 30,000.
+const lines: List<(Majority, Text, Int)> = [
+  (:more_than_half, "half", 15_000),
+  (:at_least(51), "51%", 15_300),
+  (:at_least(66), "66%", 19_800),
+  (:two_thirds, "two thirds", 20_000),
+  (:at_least(67), "67%", 20_100),
+  (:at_least(99), "99%", 29_700),
+]
+
+test "as a vote creeps over the line, it only shows the line's figure when it's exactly there" {
+  set_time_limit(120s)
+  (majority, words, line) = lines[each(0..6)]
+
+  // The votes come one by one, and land on both sides of each place where the rounding changes.
+  totals = [-16, -15, -6, -5, -1, 0, 1, 14, 15, 24, 25].map(offset => line + offset) + [30_000]
+  list = List.filled_by(
+    totals.size,
+    at => "P{at.zero_pad(2)},,0,{totals[at] - if at == 0 { 0 } else { totals[at - 1] }}",
+  )
+  tab = open_with(by_money(list.join("\n"), majority: majority))
+  tab.click("All against")
+  for at, total in totals {
+    switch_vote(tab, "P{at.zero_pad(2)}")
+    figure = percent_text(total, 30_000)
+    label = if total == line or figure != percent_text(line, 30_000) {
+      figure
+    } else {
+      "Just {if total < line { "under" } else { "over" }} {words}"
+    }
+
+    expect tab.texts(css(".meter strong")) == ["{label} of the weight in favor"]
+    expect tab.is_visible("The proposal passes.")
+      == (total > line or (total == line and words != "half"))
+  }
 }

@@ -110,6 +110,18 @@ test "a note says so too if it's the powers that round to the same figure" {
   ]
 }
 
+test "as a heavier voter pulls away from a bloc, the note blames rounding just while they look equal" {
+  set_time_limit(120s)
+  ann = each(5001, 5004, 5005, 5008, 5012, 5100)
+  tab = open_with(by_money("Ann,,0,{ann}\nB,Acme,0,2500\nC,Acme,0,2500\nD,,0,1000", head_count: 3))
+  tab.click("Acme votes together")
+  weights = tab.texts(css(".ribbons .weight .figure"))
+  for note in ["#mismatch .why", ".draft .together .lift"] {
+    expect tab.texts(css(note)).map(text => text.ends_with(" Rounding hides the difference."))
+      == [weights[0] == weights[1]]
+  }
+}
+
 test "every lifted bloc is explained, and none is without a head count" {
   var start = quartet()
   start.roster =
