@@ -35,11 +35,13 @@ These fill in what the brief leaves open.
 - **A bloc is one voter,** with all its members' weight and heads. Its members show no power of
   their own, since any split of the bloc's could break rule 3. It keeps its true figures, so with a
   head count it can have more power than a heavier voter who brings fewer people. A note says so for each such bloc,
-  beside the main picture and under a charter's bar, even if the difference is too small to show in
-  the rounded figures. The chart of majorities has a note for each bloc that's lifted at any
-  majority, which says at which ones.
+  beside the main picture and under a charter's bar. The chart of majorities has a note for each bloc
+  that's lifted at any majority, which says at which ones.
 - A charter holds only rules, and is always tried on the current founders.
 - A majority is over half, two thirds, or at least a whole percentage from 51 to 100. Nobody abstains.
+- A trial vote that rounds to the majority's line without being on it reads "Just under" or "Just
+  over" that line. A bloc's note adds "Rounding hides the difference." if the two voters' weights or
+  powers round to the same figure.
 - A head count is a number of people, and keeps that number. If it's more than there are, it asks for
   everyone, and the rules' sentence and the slider say so. The slider only sets up to as many as there are.
 - If nobody has given any work, or any money, that part of the blend is shared equally.
@@ -105,6 +107,8 @@ What founders choose their rules from:
   are under a point (findings.stet).
 - **A rounded share** is within 0.05 points of the truth, and is only 0% or 100% if it really is
   (share.stet).
+- **Rounding never puts a trial vote's weight on the wrong side of the line.** A weight that rounds to
+  the line's figure is exactly on it, or is found to be just under or just over (near_miss.stet).
 
 Saved work:
 

@@ -3,7 +3,9 @@ import ./rules/assembly { Seat }
 import ./rules/charter { Basis, Majority, Rules }
 import ./rules/findings { Lift }
 import ./rules/founders { Founder }
-import ./rules/game { Heads }
+import ./rules/game { Heads, Weight }
+import ./rules/near_miss
+import ./rules/share
 
 pub fn listed(items: [Text]) -> Text {
   if items.size <= 1 { return items.join("") }
@@ -23,7 +25,9 @@ pub fn full_name(seat: Seat, roster: [Founder]) -> Text {
 
 pub fn lift_note(lift: Lift, seats: [Seat]) -> Text {
   (bloc, heavier) = (seats[lift.bloc], seats[lift.heavier])
-  "{bloc.name} has less weight than {heavier.name} but more power, because it brings {people(bloc.members.size)} to the head count."
+  look_equal = bloc.weight == heavier.weight or bloc.power.index == heavier.power.index
+  rounding = if look_equal { " Rounding hides the difference." } else { "" }
+  "{bloc.name} has less weight than {heavier.name} but more power, because it brings {people(bloc.members.size)} to the head count.{rounding}"
 }
 
 pub table majority(needed: Majority) -> Text {
@@ -36,6 +40,12 @@ pub table short_majority(needed: Majority) -> Text {
   :more_than_half    => ">½"
   :two_thirds        => "⅔"
   :at_least(percent) => "{percent}%"
+}
+
+// The weight in favor as a figure, or in words if its figure would seem to be on the line.
+pub fn in_favor(needed: Majority, weight: Weight, total: Weight) -> Text {
+  side = near_miss.side(needed, weight, total) else return share.text(share.of(weight, total))
+  "Just {side.name} {if needed is :more_than_half { "half" } else { majority(needed) }}"
 }
 
 // Each stretch is the first and last of a run of majorities that have no veto and no wasted vote.

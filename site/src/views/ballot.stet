@@ -12,13 +12,14 @@ pub view Ballot() {
   live has_weight = @tally.weight >= @game.weight_needed
   live has_heads = @tally.heads >= @game.heads_needed
   live in_favor = share.of(@tally.weight, state.current.total_weight)
+  live amount = wording.in_favor(state.rules.majority, @tally.weight, state.current.total_weight)
 
   <div class="ballot">
     <p class="verdict" class.lost={not @game.passes(trial.votes)} role="status">
       {verdict(@has_weight, @has_heads)}
     </p>
     <Meter
-      label="{share.text(@in_favor)} of the weight in favor"
+      label="{@amount} of the weight in favor"
       need="needs {wording.majority(state.rules.majority)}"
       filled={share.percent(@in_favor)}
       line={share.percent(share.of(@game.weight_needed, state.current.total_weight))}
