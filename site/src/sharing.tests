@@ -82,3 +82,27 @@ test "a first visit by link shows the sender's charters, and not the example's u
     == ["One person, one vote", "Those who do, decide", "First draft"]
   expect friend.texts(css(".saved .clause")) == tab.texts(css(".saved .clause"))
 }
+
+// Opens a plan as an earlier version wrote it, from a link or from the browser's storage.
+fn open_earlier(roster: Str, together: Str, is_link: Bool) -> BrowserTab {
+  rules = `{"blend":{"equal":0,"work":0,"money":100},"majority":"more_than_half","head_count":0}`
+  plan =
+    `{"roster":[` + roster + `],"rules":` + rules + `,"together":[` + together + `],"charters":[]}`
+  if is_link { return open_tab("/#plan={plan.percent_encode()}") }
+  tab = open_tab("/")
+  tab.store(:local, "plan", plan)
+  tab.reload()
+  tab
+}
+
+test "an earlier plan in which Independent voted together opens with no bloc" {
+  roster = [
+    `{"name":"Ann","employer":"Independent","hours":0,"dollars":30}`,
+    `{"name":"Bob","employer":"independent","hours":0,"dollars":30}`,
+    `{"name":"Cal","employer":"Acme","hours":0,"dollars":40}`,
+  ]
+
+  tab = open_earlier(roster.join(","), `"Independent"`, is_link: each(false, true))
+  expect ribbon_labels(tab) == ["Cal 40.0% 33.3%", "Ann 30.0% 33.3%", "Bob 30.0% 33.3%"]
+  expect tab.is_visible("No two founders have the same employer.")
+}

@@ -1,5 +1,5 @@
 import test_tabs { BrowserTab, css, open_tab }
-import ../helpers { open_group, open_with, quartet, ribbon_labels }
+import ../helpers { open_group, open_with, paste_list, quartet, ribbon_labels }
 import ../rules/model
 
 with test_tabs
@@ -279,4 +279,22 @@ test "a name that was pasted with a tab in it keeps its amounts through the list
   tab.click("Use this list")
   expect List.filled_by(4, at => column_texts(tab, at + 1)[4])
     == ["Eve Lee", "Independent", "0", "$900"]
+}
+
+test "people whose employer is given as Independent aren't colleagues" {
+  tab = open_with(quartet())
+  paste_list(tab, "Ann,Independent,0,30\nBob,independent,0,30\nCal,Acme,0,40")
+  expect column_texts(tab, 2) == ["Independent", "Independent", "Acme"]
+  expect tab.is_visible("No two founders have the same employer.")
+
+  tab.click("Edit Cal")
+  tab.type(css("dialog [role=combobox]"), "INDEPENDENT")
+  tab.press("tab")
+  tab.click("Save founder")
+  expect column_texts(tab, 2) == ["Independent", "Independent", "Independent"]
+  expect tab.is_visible("No two founders have the same employer.")
+  expect tab.count(css(".together")) == 0
+
+  paste_list(tab, "Ann,n/a\nBob,N/A\nCal,Independent Press\nDot,Independent Press")
+  expect tab.texts(css("#rules .bloc .employer")) == ["n/a", "Independent Press"]
 }
