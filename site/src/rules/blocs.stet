@@ -10,6 +10,7 @@ part proofs/blocs
 pub spec fn are_joined(a: Founder, b: Founder, together: [Text]) -> Bool {
   name_key(a.employer) == name_key(b.employer)
     and name_key(a.employer) != name_key("")
+    and name_key(a.employer) != name_key("Independent")
     and any employer in together { name_key(employer) == name_key(a.employer) }
 }
 

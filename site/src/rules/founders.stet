@@ -91,5 +91,10 @@ pub fn staff_size(people: [Founder], employer: Str) -> Int {
 
 // The employers that have enough people here to form a bloc.
 pub fn shared_employers(people: [Founder]) -> List<Text> {
+  // The independents are never offered as a bloc.
+  claim every employer in result {
+    not is_same_name(employer, "") and not is_same_name(employer, "Independent")
+  }
+
   employers(people).filter(employer => staff_size(people, employer) > 1)
 }

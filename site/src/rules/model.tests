@@ -70,13 +70,15 @@ fn includes(coalition: Int, voter: Size) -> Bool { ((coalition >> voter) & 1) ==
 pub fn Group.staff(self, employer: Str) -> List<Size> {
   List
     .filled_by(@people.size, at => Size(at))
-    .filter(at => employer != "" and @people[at].employer.equals_no_case_ascii(employer))
+    .filter(at => is_employer(employer) and @people[at].employer.equals_no_case_ascii(employer))
 }
+
+fn is_employer(word: Str) -> Bool { word != "" and word.lower_ascii() != "independent" }
 
 fn Group.voters(self) -> List<List<Size>> {
   var voters = List<List<Size>>()
   for at, person in @people {
-    is_in_bloc = person.employer != ""
+    is_in_bloc = is_employer(person.employer)
       and @together.any(employer => employer.equals_no_case_ascii(person.employer))
     members: List<Size> = if is_in_bloc { @staff(person.employer) } else { [at] }
     if members[0] == at { voters.push(members) }
@@ -137,7 +139,7 @@ pub fn percent_text(part: i128, all: i128) -> Text {
   "{tenths / 10}.{tenths % 10}%"
 }
 
-const employers: List<Text> = ["", "", "Acme", "ACME", "Bolt", "bolt", "Cove"]
+const employers: List<Text> = ["", "independent", "Acme", "ACME", "Bolt", "bolt", "Cove"]
 
 // Up to three blocs, any blend and any head count. In some groups everyone's amounts are within a
 // hair of the limits, so that many coalitions land on the threshold or just miss it.
@@ -158,6 +160,8 @@ pub fn draw_group(seed: u64, size: Size) -> Group {
   for employer in ["acme", "Bolt", "Cove", "Gone", ""] {
     if rng.below(2) == 0 { together.push(employer) }
   }
+
+  if together.has("") { together.push("Independent") }
 
   majority: Majority = match rng.below(4) {
     0 => :more_than_half
