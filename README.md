@@ -48,6 +48,8 @@ These fill in what the brief leaves open.
 - A founder can have up to 20,000 hours and $1,000,000, so that exact weights stay fast to count.
 - Names and employers have up to 24 characters, and are compared without regard to case. Any
   run of spaces in a typed or pasted name becomes one plain space.
+- The employer "Independent", in any case, means no employer: in the form, a list, a saved plan or a
+  link. Other words, such as "n/a", are employers.
 - A pasted list has its columns in the order name, employer, hours, dollars, and may stop after any
   of them. Its first line is taken for headings if it has one of those words and no number. Headings
   in another order are refused, and so are a dollar sign in the hours, an amount with a leading zero,
@@ -92,8 +94,8 @@ What goes into the count:
 - **A threshold is met exactly when its fraction is reached.** It's always over half of the weight,
   and never more than all of it (charter.stet).
 - **Every founder is in exactly one voter,** which has just its members' weight and heads. Two people
-  are in the same one just when they share an employer that votes together, and a blank employer is
-  never shared (blocs.stet, assembly.stet).
+  are in the same one just when they share an employer that votes together. A blank employer or
+  "Independent" is never shared, or offered as a bloc (blocs.stet, assembly.stet, founders.stet).
 
 What founders choose their rules from:
 

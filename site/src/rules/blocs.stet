@@ -61,6 +61,14 @@ pub fn form(people: [Founder], together: [Text]) -> List<List<Size>> {
       }
     }
 
+    // A voter's first member stands for them all.
+    prove every members in voters {
+      every member in members {
+        are_joined(people[member], person, together)
+          == are_joined(people[members[0]], person, together)
+      }
+    }
+
     if voters.find_where(members => vote_alike(people[members[0]], person, together))
         is some(bloc) {
       voters[bloc].push(at)

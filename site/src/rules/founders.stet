@@ -12,7 +12,7 @@ pub const max_dollars = 1_000_000
 pub type Hours = Int where 0 <= it <= max_hours, "Enter whole hours, from 0 to 20,000."
 pub type Dollars = Int where 0 <= it <= max_dollars, "Enter whole dollars, from 0 to 1,000,000."
 
-// `employer` is empty for someone who's independent.
+// `employer` is kept as it was entered, and `is_employer` says whether it names one.
 pub data Founder { name: Text, employer: Text = "", hours: Hours, dollars: Dollars }
 pub Founder is Json
 
@@ -68,9 +68,16 @@ pub fn tidy(name: Str) -> Text { unicode.words(name).join(" ") }
 
 pub fn is_same_name(a: Str, b: Str) -> Bool { unicode.name_key(a) == unicode.name_key(b) }
 
+// What the page writes for someone with no employer, and so what people type for it.
+pub const independent = "Independent"
+
 // Forms tidy what's typed, but a link can hold an employer that's only spaces.
+pub fn is_employer(name: Str) -> Bool {
+  not is_same_name(name, "") and not is_same_name(name, independent)
+}
+
 pub fn Founder.works_for(self, employer: Str) -> Bool {
-  not is_same_name(@employer, "") and is_same_name(@employer, employer)
+  is_employer(@employer) and is_same_name(@employer, employer)
 }
 
 // Each employer once, as it was first spelled.

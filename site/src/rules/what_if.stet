@@ -38,7 +38,7 @@ pub fn compare(roster: Roster, rules: Rules, employer: Str) -> Comparison {
   }
 }
 
-// A blank employer stands for the independents, whose totals the page doesn't show.
+// The employer is blank if nobody has a colleague, and then the page doesn't show its totals.
 pub spec fn is_staff(person: Founder, employer: Str) -> Bool {
   name_key(person.employer) == name_key(employer)
 }

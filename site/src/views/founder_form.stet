@@ -44,7 +44,7 @@ pub view FounderForm(original: Founder?, on.close) {
         "Employer"
         <Combobox
           aria-label="Employer"
-          placeholder="Independent"
+          placeholder={founders.independent}
           text={@employer}
           options={@suggestions}
           on.input={@employer = value}

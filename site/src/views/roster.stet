@@ -101,10 +101,10 @@ view Cell(line: Line, field: Str) {
     "name" => <strong>{line.name}</strong>
     "employer" => <span class="employer tone-{state.tone_of(line.employer)}">
       <span class="swatch"></span>
-      if line.employer.is_empty() {
-        <span class="muted">"Independent"</span>
-      } else {
+      if founders.is_employer(line.employer) {
         {line.employer}
+      } else {
+        <span class="muted">{founders.independent}</span>
       }
     </span>
     "hours" => "{line.hours.with_commas()}"
