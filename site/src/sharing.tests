@@ -106,3 +106,13 @@ test "an earlier plan in which Independent voted together opens with no bloc" {
   expect ribbon_labels(tab) == ["Cal 40.0% 33.3%", "Ann 30.0% 33.3%", "Bob 30.0% 33.3%"]
   expect tab.is_visible("No two founders have the same employer.")
 }
+
+test "an earlier plan whose names differ only by an invisible character still opens, as it was" {
+  roster = [
+    `{"name":"Ann","employer":"","hours":0,"dollars":30}`,
+    `{"name":"Ann\u200b","employer":"","hours":0,"dollars":10}`,
+  ]
+
+  tab = open_earlier(roster.join(","), "", is_link: each(false, true))
+  expect ribbon_labels(tab) == ["Ann 75.0% 100%", "Ann\u{200B} 25.0% 0%"]
+}

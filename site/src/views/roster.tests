@@ -1,5 +1,5 @@
 import test_tabs { BrowserTab, css, open_tab }
-import ../helpers { open_group, open_with, paste_list, quartet, ribbon_labels }
+import ../helpers { named, open_group, open_with, paste_list, quartet, ribbon_labels }
 import ../rules/model
 
 with test_tabs
@@ -297,4 +297,16 @@ test "people whose employer is given as Independent aren't colleagues" {
 
   paste_list(tab, "Ann,n/a\nBob,N/A\nCal,Independent Press\nDot,Independent Press")
   expect tab.texts(css("#rules .bloc .employer")) == ["n/a", "Independent Press"]
+}
+
+test "an invisible character doesn't split an employer, or let a name in twice" {
+  tab = open_with(quartet())
+  paste_list(tab, "Ann,Acme,0,30\nBob,Acme\u{200B},0,30\nCal,,0,40")
+  expect tab.texts(css("#rules .bloc .employer")) == ["Acme"]
+  expect tab.texts(css("#rules .bloc small")) == ["2 people"]
+  tab.click("Acme votes together")
+  expect ribbon_labels(tab) == ["Acme bloc 60.0% 100%", "Cal 40.0% 0%"] and named(tab)[1] == "Cal"
+
+  paste_list(tab, "Ann\nAnn\u{200B}")
+  expect tab.is_visible("There's already a founder called Ann.")
 }
