@@ -69,6 +69,24 @@ test "any roster reads back with the same amounts, and with its names as they lo
   if not people.is_empty() { expect parse(write(people)) == as_seen }
 }
 
+const unseen: List<Text> = ["\u{AD}", "\u{200B}", "\u{200E}", "\u{200F}", "\u{2060}", "\u{FEFF}"]
+
+test "invisible characters make no difference to a list, wherever they are" (
+  marks: List<(u8, u8)>,
+) {
+  // The joiners in the last name change how its letters and its picture are drawn, so they stay.
+  list = "Name,Employer\n\"Lee, Ann\",Red Hat,10,$5\n\nZo\u{200C}ë 👩\u{200D}💻"
+  var pieces = list.char_list().map(letter => "{letter}")
+  for (place, mark) in marks {
+    pieces.insert(place % (pieces.size + 1), unseen[mark % unseen.size])
+  }
+
+  expect parse(pieces.join("")) == [
+    Founder { name: "Lee, Ann", employer: "Red Hat", hours: 10, dollars: 5 },
+    Founder { name: "Zo\u{200C}ë 👩\u{200D}💻", hours: 0, dollars: 0 },
+  ]
+}
+
 test "a row of headings isn't a founder, however few columns it has" {
   expect parse("Name\tEmployer\nAnn\tAcme")
     == [Founder { name: "Ann", employer: "Acme", hours: 0, dollars: 0 }]

@@ -1,5 +1,5 @@
 import test_tabs { BrowserTab, css, open_tab }
-import ../helpers { named, open_group, open_with, paste_list, quartet, ribbon_labels }
+import ../helpers { named, open_group, open_with, paste_list, quartet, ribbon_labels, save_as }
 import ../rules/model
 
 with test_tabs
@@ -309,4 +309,23 @@ test "an invisible character doesn't split an employer, or let a name in twice" 
 
   paste_list(tab, "Ann\nAnn\u{200B}")
   expect tab.is_visible("There's already a founder called Ann.")
+}
+
+test "no field for a name keeps an invisible character" {
+  all = "\u{AD}\u{200B}\u{200E}\u{200F}\u{2060}\u{FEFF}"
+  typed = "{all}Re{all}d {all} Hat{all}"
+  (tab, plain) = (open_with(quartet()), open_with(quartet(), browser: "plain"))
+  for (each_tab, name) in [(tab, typed), (plain, "Red Hat")] {
+    each_tab.click("Edit Dot")
+    each_tab.type("Name", name)
+    each_tab.type(css("dialog [role=combobox]"), name)
+    each_tab.press("tab")
+    each_tab.click("Save founder")
+    save_as(each_tab, name)
+  }
+
+  expect tab.stored(:local, "plan") == plain.stored(:local, "plan")
+  expect tab.texts(css(".saved .title")) == ["Red Hat"]
+  tab.type("Charter’s name", all)
+  expect tab.is_disabled("Save")
 }
