@@ -47,7 +47,10 @@ These fill in what the brief leaves open.
 - If nobody has given any work, or any money, that part of the blend is shared equally.
 - A founder can have up to 20,000 hours and $1,000,000, so that exact weights stay fast to count.
 - Names and employers have up to 24 characters, and are compared without regard to case. Any
-  run of spaces in a typed or pasted name becomes one plain space.
+  run of spaces in a typed or pasted name, employer or charter's name becomes one plain space, and the
+  invisible characters U+00AD, U+200B, U+200E, U+200F, U+2060 and U+FEFF are dropped. Names that are
+  already in a saved plan or a link stay as they are until they're edited, so two of those can look
+  alike and still count as different. Using the list edits every founder.
 - The employer "Independent", in any case, means no employer: in the form, a list, a saved plan or a
   link. Other words, such as "n/a", are employers.
 - A pasted list has its columns in the order name, employer, hours, dollars, and may stop after any
@@ -130,7 +133,7 @@ Saved work:
   panic, for any valid roster and rules. That leaves out running out of memory or stack, and the
   count recurses only once for each voter. The other claims are about calls that return.
 - Whether two names are the same is left to Stet's `unicode.name_key`. It tells apart two that look
-  alike but differ in an invisible character, such as a zero-width space.
+  alike but differ in an invisible character. Dropping the six that are listed above is only tested.
 - Nothing is proved about the JavaScript that Stet generates.
 
 ## What's checked as it runs

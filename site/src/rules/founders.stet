@@ -63,8 +63,17 @@ pub fn with_person(people: [Founder], person: Founder, original: Founder?) -> Li
 }
 
 // A name as it looks on the page, with one plain space between words. Whatever is typed or pasted
-// goes through this, so that a difference in spacing can't make two names of one.
-pub fn tidy(name: Str) -> Text { unicode.words(name).join(" ") }
+// goes through this, so that a difference that can't be seen doesn't make two names of one.
+pub fn tidy(name: Str) -> Text { unicode.words(without_invisibles(name)).join(" ") }
+
+// The joiners U+200C and U+200D aren't here, since they change how some scripts are drawn.
+const invisibles: List<Char> = [
+  '\u{AD}', '\u{200B}', '\u{200E}', '\u{200F}', '\u{2060}', '\u{FEFF}',
+]
+
+pub fn without_invisibles(text: Str) -> Text {
+  unicode.split_where(text, letter => invisibles.has(letter)).join("")
+}
 
 pub fn is_same_name(a: Str, b: Str) -> Bool { unicode.name_key(a) == unicode.name_key(b) }
 

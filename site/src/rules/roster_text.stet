@@ -17,7 +17,10 @@ pub fn write(people: [Founder]) -> Text {
 // Each line has a name, and may go on to an employer, hours and dollars. The first may be headings.
 pub fn parse(text: Str) -> Roster {
   var people = List<Founder>(), is_first = true
-  for at, line in text.lines() {
+
+  // An invisible character would spoil a blank line, or the quotes round an entry.
+  visible = founders.without_invisibles(text)
+  for at, line in visible.lines() {
     if line.is_blank() { continue }
     {
       cells = split(line)
