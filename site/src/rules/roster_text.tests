@@ -110,6 +110,24 @@ test "an entry that's plainly in the wrong column is refused" {
     == "Line 1: the columns have to be name, employer, hours and dollars, in that order."
 }
 
+test "a spreadsheet's longer headings and its amounts with no cents are read" {
+  titles = "Name\tEmployer\tHours worked\tDollars given"
+  expect parse("{titles}\nAnn\tAcme\t1,200.00\t$4,000.00")
+    == [Founder { name: "Ann", employer: "Acme", hours: 1200, dollars: 4000 }]
+  expect complaint("{titles}\nAnn\tAcme\t1,200.00\t$4,000.50")
+    == "Line 2: “$4,000.50” isn’t a whole number."
+  expect complaint("Name\tEmployer\tDollars given\tHours worked\nAnn\tAcme\t1,200.00\t$4,000.00")
+    == "Line 1: the columns have to be name, employer, hours and dollars, in that order."
+}
+
+test "a line that's separated by semicolons is refused, but a name can have one" {
+  expect complaint("Ann,Acme,10,400\nBob;Acme;20;100")
+    == "Line 2: separate the entries with commas or tabs."
+  expect parse("Ann,Smith; Jones,10,400")
+    == [Founder { name: "Ann", employer: "Smith; Jones", hours: 10, dollars: 400 }]
+  expect parse("Ann\tSmith; Jones")[0].employer == "Smith; Jones"
+}
+
 table Column | title: Str {
   person     | "Name"
   company    | "Employer"

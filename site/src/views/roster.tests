@@ -329,3 +329,11 @@ test "no field for a name keeps an invisible character" {
   tab.type("Charter’s name", all)
   expect tab.is_disabled("Save")
 }
+
+test "a list with a line of semicolons leaves the founders as they were" {
+  tab = open_with(quartet())
+  paste_list(tab, "Ann,Acme,10,400\nBob;Acme;20;100")
+  expect tab.is_visible("Line 2: separate the entries with commas or tabs.")
+  tab.click("Cancel")
+  expect column_texts(tab, 1) == ["Cal", "Ann", "Dot", "Bob"]
+}
