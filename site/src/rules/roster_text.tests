@@ -30,6 +30,9 @@ test "a mistake is explained, with its line" {
   expect complaint("Ann,,1,1000001") == "Line 1: dollars go from 0 to 1,000,000."
   expect complaint("Ann,Acme,5,40,000").contains("more than four entries")
   expect complaint("\"Ann").contains("quotes")
+  expect complaint("Ann, \"Smith; Jones\",10,400").contains("quotes")
+  expect complaint("Ann,,.00") == "Line 1: “.00” isn’t a whole number."
+  expect complaint("Name,Employer,Afterhours\nAnn").contains("in that order")
   expect complaint("Ann\nann") == "There's already a founder called ann."
 }
 
@@ -39,7 +42,7 @@ test "no text makes the reader panic" (text: Text) { _ = complaint(text) }
 const gaps: List<Text> = [" ", "\t", "\n", "\r", "\u{A0}", "\u{2009}", "\u{202F}", "\u{3000}"]
 
 // Words that mean something to the reader of a list.
-const words: List<Text> = ["Ann", "Name", "hours", "42", "$5", ",", "\"", "a\"b", "é"]
+const words: List<Text> = ["Ann", "Name", "hours", "42", "$5", ",", ";", "\"", "a\"b", "é"]
 
 test "any roster reads back with the same amounts, and with its names as they look" (
   drawn: List<(List<(u8, u8)>, Hours, Dollars)>,
@@ -98,6 +101,9 @@ test "a founder isn't dropped as a row of headings" {
   expect complaint("Ann\nBob,Acme,hours") == "Line 2: “hours” isn’t a whole number."
   expect complaint("Bob,Acme,hours,500\nAnn") == "Line 1: “hours” isn’t a whole number."
   expect parse("Name,Employer,0,0").size == 1
+  expect complaint("Bob,Acme,10 hours\nAnn") == "Line 1: “10 hours” isn’t a whole number."
+  expect complaint("Bob,Acme,ten hours,$4k\nAnn") == "Line 1: “ten hours” isn’t a whole number."
+  expect parse("Bob,After Hours\nAnn").size == 2
 }
 
 test "an entry that's plainly in the wrong column is refused" {
@@ -180,4 +186,60 @@ test "a spreadsheet's columns are read rightly or refused, whichever of them it 
   } else {
     expect parse(lines.join("\n")) fails Mistake { .. }
   }
+}
+
+const hours_titles: List<Text> = [
+  "Hours", "Hours worked", "TOTAL HOURS", "Work (hours)", "hours/year",
+]
+
+table Separator | text: Str {
+  tab           | "\t"
+  comma         | ","
+  semicolon     | ";"
+}
+
+test "however a spreadsheet is titled, formatted and saved, it's read rightly or refused" (
+  separator: Separator,
+  title: u8,
+  names_columns_its_own_way: Bool,
+  has_cents: Bool,
+  is_quoted: Bool,
+  amounts: List<(Hours, Dollars)>,
+) {
+  first: List<Text> = if names_columns_its_own_way {
+    ["Who", "Company"]
+  } else {
+    ["Name", "Employer"]
+  }
+
+  var rows: List<List<Text>> = [first + [hours_titles[title % hours_titles.size], "Dollars given"]]
+  var people = List<Founder>()
+  cents = if has_cents { ".00" } else { "" }
+  for at, (hours, dollars) in [(Hours(0), Dollars(4000))].list() + amounts.first_items(13) {
+    people.push(Founder { name: "P{at}", employer: "After Hours", hours, dollars })
+    cells: List<Text> = [
+      "P{at}",
+      "After Hours",
+      "{hours.with_commas()}{cents}",
+      "${dollars.with_commas()}{cents}",
+    ]
+    rows.push(
+      if is_quoted or separator == :tab { cells } else { cells.map(cell => cell.replace(",", "")) }
+    )
+  }
+
+  quote = if is_quoted { "\"" } else { "" }
+  lines = rows.map(row => row.map(cell => "{quote}{cell}{quote}").join(separator.text))
+  if separator == :semicolon {
+    for line in lines {
+      expect complaint(line) == "Line 1: separate the entries with commas or tabs."
+    }
+  } else {
+    expect parse(lines.join("\n")) == people and parse(lines[1..].join("\n")) == people
+  }
+}
+
+test "cents are never rounded away, or read as more dollars" (dollars: Dollars, cents: u8) {
+  cell = "${dollars.with_commas()}.{(1 + cents % 99).zero_pad(2)}"
+  expect complaint("Ann\t\t0\t{cell}") == "Line 1: “{cell}” isn’t a whole number."
 }
