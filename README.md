@@ -54,10 +54,14 @@ These fill in what the brief leaves open.
 - The employer "Independent", in any case, means no employer: in the form, a list, a saved plan or a
   link. Other words, such as "n/a", are employers.
 - A pasted list has its columns in the order name, employer, hours, dollars, and may stop after any
-  of them. Its first line is taken for headings if it has one of those words and no number. Headings
-  in another order are refused, and so are a dollar sign in the hours, an amount with a leading zero,
-  and a number as the employer on a line of fewer than four entries. Between commas, "1,200" is two
-  entries.
+  of them. An amount may end in ".00". Between commas, "1,200" is two entries.
+- A list's first line is taken for headings if it has no number, and one of its entries is one of
+  those four words. The third heading only has to have the word "hours" in it, as "Hours worked" does.
+  That alone marks the line as headings, unless its third or fourth entry has a digit, as "10 hours"
+  does. Any other first line is read as a founder.
+- A list is refused for headings in another order, a dollar sign in the hours, or an amount with cents
+  or a leading zero. A line of fewer than four entries is refused if its employer is a number, or if
+  it has a semicolon and no tab.
 - If Undo or another tab changes a founder whose form is open, that form can't be saved. An open list
   warns once before it replaces founders that have changed.
 - Opening a link replaces the founders and the rules, and keeps the charters of both plans. A shared

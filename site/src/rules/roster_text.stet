@@ -1,5 +1,6 @@
 // The roster as lines of text, to type or to paste from a spreadsheet.
 import csv
+import unicode
 import ./founders { Dollars, Founder, Hours, Roster, tidy }
 
 pub data Mistake { message: Text }
@@ -41,11 +42,14 @@ pub fn parse(text: Str) -> Roster {
 }
 
 fn split(line: Str) -> List<Text> {
-  rows = csv.rows(line, if line.has('\t') { '\t' } else { ',' }) catch _ {
-    fail Mistake { message: "quotes have to go round a whole entry, with no space outside them." }
+  if is_split_by_semicolons(line) {
+    fail Mistake { message: "separate the entries with commas or tabs." }
   }
 
-  cells = rows.flatten().map(cell => tidy(cell))
+  cells = entries_in(line, if line.has('\t') { '\t' } else { ',' }) else fail Mistake {
+    message: "quotes have to go round a whole entry, with no space outside them.",
+  }
+
   if cells.size > 4 {
     fail Mistake { message: "there are more than four entries. Leave commas out of numbers." }
   }
@@ -53,10 +57,38 @@ fn split(line: Str) -> List<Text> {
   cells
 }
 
+// Returns none if the quotes are wrong.
+fn entries_in(line: Str, separator: csv.Separator) -> List<Text>? {
+  rows = csv.rows(line, separator) catch _ { return none }
+  rows.flatten().map(cell => tidy(cell))
+}
+
+// If all four entries are there, a semicolon is part of a name.
+fn is_split_by_semicolons(line: Str) -> Bool {
+  if not line.has(';') or line.has('\t') { return false }
+  if entries_in(line, ',') is some(cells) {
+    cells.size < 4
+  } else {
+    entries_in(line, ';') is not none
+  }
+}
+
 const headings: List<Text> = ["name", "employer", "hours", "dollars"]
 
 fn are_headings(cells: [Text]) -> Bool {
-  cells.any(cell => headings.has(cell.lower_ascii())) and not cells.any(cell => is_number(cell))
+  if cells.any(cell => is_number(cell)) { return false }
+  if cells.any(cell => headings.has(cell.lower_ascii())) { return true }
+
+  // "Hours worked" is a heading, but "10 hours" is a founder's, who mustn't be dropped unseen.
+  cells.size > 2
+    and says_hours(cells[2])
+    and not cells[2..].any(cell => cell.bytes.any(it => it.is_digit()))
+}
+
+fn says_hours(title: Str) -> Bool {
+  unicode
+    .split_where(title, letter => not unicode.is_letter(letter))
+    .any(word => word.equals_no_case_ascii("hours"))
 }
 
 // Other words will do for most headings, but "hours" is what tells the two amounts apart.
@@ -64,7 +96,7 @@ fn check_order(cells: [Text]) {
   titles = cells.map(cell => cell.lower_ascii())
   is_misplaced = any at, title in titles { headings.has(title) and headings[at] != title }
   has_amounts = any at, title in titles { at >= 2 and not title.is_empty() }
-  is_known = if has_amounts { titles[2] == "hours" } else { titles[0] == "name" }
+  is_known = if has_amounts { says_hours(titles[2]) } else { titles[0] == "name" }
   if is_misplaced or not is_known {
     fail Mistake {
       message: "the columns have to be name, employer, hours and dollars, in that order.",
@@ -101,7 +133,7 @@ fn is_number(cell: Str) -> Bool {
 // A comma may only mark thousands, so that "1,5" is never taken for 15.
 fn amount(cell: Str) -> Int {
   if cell.is_empty() { return 0 }
-  written = cell.strip_prefix("$") else cell
+  written = cell.trim_prefix("$").trim_suffix(".00")
   if written.replace(",", "").to_int() is some(number) {
     // This is the tail of a number such as 40,000, whose comma was taken as the end of an entry.
     if written.size > 1 and written.starts_with("0") {
