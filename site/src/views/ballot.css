@@ -5,6 +5,7 @@ p { margin: 0; }
 .verdict.lost { color: var(--veto); }
 
 .meter p { display: flex; justify-content: space-between; gap: 1rem; margin-bottom: 0.4rem; font-size: 0.875rem; }
+.meter .muted { flex: none; }
 .track { position: relative; height: 0.8rem; border-radius: 4px; background: var(--fails); }
 .fill { position: absolute; inset: 0 auto 0 0; border-radius: 4px; background: var(--veto); transition: width var(--glide); }
 .met .fill { background: var(--passes); }

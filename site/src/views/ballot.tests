@@ -1,5 +1,5 @@
 import test_tabs { css }
-import ../helpers { by_money, open_with, quartet, switch_vote }
+import ../helpers { by_money, open_group, open_with, quartet, switch_vote }
 import ../rules/charter { Majority }
 import ../rules/model { percent_text }
 
@@ -104,4 +104,13 @@ test "as a vote creeps over the line, it only shows the line's figure when it's 
     expect tab.is_visible("The proposal passes.")
       == (total > line or (total == line and words != "half"))
   }
+}
+
+// These weights are as large as weights get, so the comparison outgrows a browser's own numbers.
+test "among fourteen people at the limits, one dollar and one hour put a vote over or under half" {
+  set_time_limit(120s)
+  (first, side) = each((0, "under"), (7, "over"))
+  tab = open_group(model.at_the_limits(:more_than_half, head_count: 0, blocs: 0))
+  for at in first..first + 7 { switch_vote(tab, "P{at}") }
+  expect tab.texts(css(".meter strong")) == ["Just {side} half of the weight in favor"]
 }
