@@ -33,17 +33,18 @@ It's written in Stet, whose pages are experimental. It has only been tried in Ch
 These fill in what the brief leaves open.
 
 - **A bloc is one voter,** with all its members' weight and heads. Its members show no power of
-  their own, since any split of the bloc's could break rule 3. It keeps its true figures, so with a
-  head count it can have more power than a heavier voter who brings fewer people. A note says so for each such bloc,
-  beside the main picture and under a charter's bar. The chart of majorities has a note for each bloc
-  that's lifted at any majority, which says at which ones.
+  their own, since any split of the bloc's could break rule 3. It keeps its true figures, so a head
+  count can lift it above a heavier voter who brings fewer people. A note says so for each such bloc,
+  beside the main picture and under every bar of power. The chart of majorities has a note for each
+  bloc that's lifted anywhere in it, which gives those majorities.
 - A charter holds only rules, and is always tried on the current founders.
 - A majority is over half, two thirds, or at least a whole percentage from 51 to 100. Nobody abstains.
 - A trial vote that rounds to the majority's line without being on it reads "Just under" or "Just
   over" that line. A bloc's note adds "Rounding hides the difference." if the two voters' weights or
   powers round to the same figure.
 - A head count is a number of people, and keeps that number. If it's more than there are, it asks for
-  everyone, and the rules' sentence and the slider say so. The slider only sets up to as many as there are.
+  everyone, and the rules' sentence and the slider say so. Moving the slider sets a number that's no
+  more than there are.
 - If nobody has given any work, or any money, that part of the blend is shared equally.
 - A founder can have up to 20,000 hours and $1,000,000, so that exact weights stay fast to count.
 - Names and employers have up to 24 characters, and are compared without regard to case. Any
@@ -150,6 +151,8 @@ these is refused.
 
 - That the views pass the right values to the proved functions, and all that they draw or put into
   words. Page tests read it back for four people whose coalitions were counted by hand.
+- That the slider gives the head count, and that a note says when rounding hides a difference.
+- That plans and links from earlier versions still open.
 - The weights in the table of founders, and the map of coalitions.
 - That the advice and the chart's notes join neighboring majorities into one range.
 - That numbering a shared charter comes to an end, that it never gives two charters one name, and
