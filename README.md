@@ -17,7 +17,10 @@ It's written in Stet, whose pages are experimental. It has only been tried in Ch
   a majority and any head count. Ribbons show each weight turning into power.
 - **Try a vote,** by hand or from a map of every coalition, to see who is decisive in it.
 - **See every majority at once,** and which ones avoid both a veto and a wasted vote.
-- **Save charters.** Each shows one employer's people voting separately, and as a bloc.
+- **Find fair rules.** Tick what you require, see whether your rules meet it whoever teams up, and
+  search for the nearest rules that do.
+- **Save charters.** Each shows one employer's people voting separately, and as a bloc, and says
+  whether it meets your requirements.
 - **Put in your own group,** one at a time or pasted from a spreadsheet.
 - **Copy a link** to share it all. The link itself holds the names and the amounts.
 
@@ -29,6 +32,10 @@ It's written in Stet, whose pages are experimental. It has only been tried in Ch
 4. The rules' sentence always gives the head count that they hold, whoever joins or leaves.
 5. Wherever a lighter voter is shown with more power than a heavier one, the page says why.
 6. Every plan and link that opened before still opens.
+7. Rules that the page suggests, or says meet the requirements, meet them for today's founders however
+   the switches are set.
+8. The search misses nothing: no rules that it's to try are nearer and meet the requirements, and it
+   reports none only when there are none.
 
 These fill in what the brief leaves open.
 
@@ -65,12 +72,34 @@ These fill in what the brief leaves open.
   it has a semicolon and no tab.
 - If Undo or another tab changes a founder whose form is open, that form can't be saved. An open list
   warns once before it replaces founders that have changed.
-- Opening a link replaces the founders and the rules, and keeps the charters of both plans. A shared
-  charter is numbered if its name is taken by one with other rules. Someone who has changed nothing
-  in the example gets just the shared plan.
+- Opening a link replaces the founders, the rules and the requirements, and keeps the charters of both
+  plans. A shared charter is numbered if its name is taken by one with other rules. Someone who has
+  changed nothing in the example gets just the shared plan.
 - Undo lasts for ten seconds, or until the next change in any tab. After that, a deletion is final.
 - A browser that's killed may lose its last saves: seconds' worth when tried, and up to a minute by
   Stet's guide.
+
+### Requirements, verdicts and the search
+
+- There are three requirements: nobody can block alone, every vote matters, and nobody has over N% of
+  the power. The first two start ticked, in older plans and links too. A bloc is one voter here as well.
+- N is a whole number from 1 to 99, and starts at 50. It's taken on Enter or on leaving its field, and
+  after any other entry the last good one stands. Exactly N% is allowed, judged before rounding.
+- Requirements belong to the plan, and not to a charter. So they're saved, travel in links, and follow
+  Undo and "Start over". Like a slider, changing one offers no Undo of its own. With none ticked, there
+  are no verdicts and no search.
+- A line-up is one setting of the "votes together" switches. A verdict covers them all, whichever is
+  set, and has a line for each broken requirement, about the first line-up that breaks it. Fewer blocs
+  come first, and then the switches' order, so the first and fourth come before the second and third.
+  The line names every voter at fault, in the main picture's order.
+- The search tries the present blend and every blend in multiples of 5%, every majority, and the
+  present head count and every one from none to everyone. A part that's kept stays as it is. Which
+  parts are kept isn't saved.
+- Nearest means the least change in the blend, adding up its three differences, then the fewest steps
+  of the majority's slider, and then the least change in the head count's number. Ties go to more
+  equal, then more work, then the lower majority, and then the lower head count.
+- An answer, or a search under way, is dropped when the founders, rules, requirements or kept parts
+  change, in any tab. "Use these rules" changes only the rules, and offers Undo.
 
 ## What's proved
 
