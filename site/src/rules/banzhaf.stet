@@ -1,6 +1,6 @@
 // The Banzhaf count: in how many of all the possible coalitions each voter is decisive.
 import ./game {
-  Game, Voter, heads_in_favor, is_decisive, max_voters, max_weight, weight_in_favor, wins,
+  Game, Heads, Voter, heads_in_favor, is_decisive, max_voters, max_weight, weight_in_favor, wins,
 }
 
 part proofs/banzhaf
@@ -26,10 +26,7 @@ pub fn count_winning(game: Game) -> Int {
   claim result == ways(game.voters, game.voters.size, game.weight_needed, game.heads_needed)
 
   proof ways_counts_wins(game)
-  all = game.tally(List.filled(game.voters.size, true))
-  count_ways(
-    game.voters, game.voters.size, game.weight_needed, game.heads_needed, all.weight, all.heads,
-  )
+  count_all(game).winning
 }
 
 // A voter is decisive in all the winning coalitions but those that would still win if that voter's
@@ -40,53 +37,82 @@ pub fn count_decisive(game: Game) -> List<Int> {
   claim every count in result { 0 <= count <= 1 << max_voters }
   claim every voter, count in result { count == times_decisive(game, voter) }
 
-  winning = count_winning(game)
-  var counts = List<Int>()
-  for voter in 0..game.voters.size {
-    var voters = game.voters
-    voters[voter] = Voter { weight: 0, heads: 0 }
-    proof decisive_is_what_is_lost(game, voter)
-    counts.push(winning - count_winning(Game { ..game, voters }))
+  counts = count_all(game).lost
+  prove every voter, count in counts { count == times_decisive(game, voter) } by {
+    decisive_is_what_is_lost(game, voter)
   }
 
   counts
 }
 
+// How many coalitions win, and how many of those would be lost without each voter's vote.
+data Count { winning: Int, lost: List<Int> }
+
+fn count_all(game: Game) -> Count {
+  var lost = List.filled(game.voters.size, 0)
+  winning = count_ways(
+    game.voters,
+    game.voters.size,
+    game.weight_needed,
+    game.heads_needed,
+    game.voters.sum(voter => Int(voter.weight)),
+    game.voters.sum(voter => Int(voter.heads)),
+    edit lost,
+  )
+
+  Count { winning, lost }
+}
+
 // Counts the ways in which the first `size` voters, who have `weight_left` and `heads_left` among
 // them, can supply what's still needed. Once a result is certain, the coalitions that only differ
-// in the remaining votes are counted all together.
+// in the remaining votes are counted all together. On the way, it adds to `lost` how many of the
+// ways depend on each voter, so that one pass does for them all.
 fn count_ways(
   voters: [Voter],
-  size: Size,
+  size: Heads,
   weight_needed: Int,
   heads_needed: Int,
   weight_left: Int,
   heads_left: Int,
+  edit lost: [Int],
 ) -> Int {
-  proved require size <= voters.size <= max_voters
+  proved require size <= voters.size <= max_voters, lost.size == voters.size
   proved require weight_left == voters[..size].sum(voter => Int(voter.weight))
   proved require heads_left == voters[..size].sum(voter => Int(voter.heads))
   proved require weight_left - weight_needed <= max_voters * max_weight
   proved require heads_left - heads_needed <= max_voters * max_voters
+  proved require every count in lost { 0 <= count <= (1 << max_voters) - (1 << size) }
   claim never panics except ["deep recursion"]
   claim result == ways(voters, size, weight_needed, heads_needed)
   claim 0 <= result <= 1 << size
+  claim every voter, count in lost {
+    without = ways(silenced(voters, voter), size, weight_needed, heads_needed)
+    0 <= without <= result and count == (old lost)[voter] + result - without
+  }
+
   decreases size
 
   proof certain_results(voters, size, weight_needed, heads_needed)
+  proof what_silence_costs(voters, size, weight_needed, heads_needed)
   if weight_needed > weight_left or heads_needed > heads_left { return 0 }
   if weight_needed <= 0 and heads_needed <= 0 { return 1 << size }
 
   last = voters[size - 1]
   (weight_rest, heads_rest) = (weight_left - last.weight, heads_left - last.heads)
-  count_ways(voters, size - 1, weight_needed, heads_needed, weight_rest, heads_rest) + count_ways(
+  if_against =
+    count_ways(voters, size - 1, weight_needed, heads_needed, weight_rest, heads_rest, edit lost)
+  if_in_favor = count_ways(
     voters,
     size - 1,
     weight_needed - last.weight,
     heads_needed - last.heads,
     weight_rest,
     heads_rest,
+    edit lost,
   )
+
+  lost[size - 1] += if_in_favor - if_against
+  if_against + if_in_favor
 }
 
 // What `count_ways` works out, with no shortcuts.

@@ -113,6 +113,24 @@ proof fn split_on_voter(voters: [Voter], size: Int, voter: Int, weight: Int, hea
   }
 }
 
+// Throwing a vote away never helps, and costs nothing if it isn't counted or nothing is needed.
+proof fn what_silence_costs(voters: [Voter], size: Int, weight: Int, heads: Int) {
+  require 0 <= size <= voters.size
+
+  spec all = ways(voters, size, weight, heads)
+  claim every voter in 0..voters.size {
+    without = ways(silenced(voters, voter), size, weight, heads)
+    0 <= without <= all and if voter >= size or (weight <= 0 and heads <= 0) { without == all }
+  } by {
+    (own, others) = (voters[voter], silenced(voters, voter))
+    certain_results(voters, size, weight, heads)
+    certain_results(others, size, weight, heads)
+    ways_counts_coalitions(others, size, weight, heads)
+    split_on_voter(voters, size, voter, weight, heads)
+    needing_less_is_easier(others, size, weight - own.weight, heads - own.heads, weight, heads)
+  }
+}
+
 proof fn needing_less_is_easier(
   voters: [Voter],
   size: Int,
