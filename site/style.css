@@ -54,7 +54,7 @@ body { background: var(--paper); }
 
 main { display: grid; grid-template-columns: 19rem minmax(0, 1fr); gap: 1.25rem; align-items: start; }
 main > * { grid-column: 2; }
-main > aside { grid-area: 1 / 1 / span 6; }
+main > aside { grid-area: 1 / 1 / span 7; }
 
 .swatch { display: inline-block; flex: none; width: 0.7rem; height: 0.7rem; border-radius: 3px; background: var(--tone); }
 

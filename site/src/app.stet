@@ -7,6 +7,7 @@ import ./state
 import ./views/charters { Charters }
 import ./views/coalitions { Coalitions }
 import ./views/controls { Controls }
+import ./views/fair_rules { FairRules }
 import ./views/findings { Findings }
 import ./views/majorities { Majorities }
 import ./views/masthead { Masthead }
@@ -35,6 +36,7 @@ view Page() {
       <Controls/>
       <Coalitions/>
       <Majorities/>
+      <FairRules/>
       <Charters/>
       <RosterTable/>
       <Method/>

@@ -76,3 +76,34 @@ pub fn save_as(tab: BrowserTab, name: Str) {
   tab.type("Charter’s name", name)
   tab.press("enter")
 }
+
+pub fn link_from(tab: BrowserTab) -> Text {
+  tab.click("Copy link")
+  link = tab.copied() else panic("nothing was copied")
+  (_, fragment) = link.cut('#')
+  "/#{fragment else ""}"
+}
+
+pub const limit_field = "Limit on power, in percent"
+
+// Which of the three requirements are ticked, and what the limit's field holds.
+pub fn ticked(tab: BrowserTab) -> (Bool, Bool, Bool, Text) {
+  limit = tab.value(limit_field)
+  (
+    tab.is_checked("Nobody can block alone"),
+    tab.is_checked("Every vote matters"),
+    tab.is_checked("Nobody has over {limit}% of the power"),
+    limit,
+  )
+}
+
+pub fn enter_limit(tab: BrowserTab, entry: Str) {
+  tab.type(limit_field, entry)
+  tab.press("enter")
+}
+
+// Sets the limit, and ticks it if it isn't ticked.
+pub fn require_limit(tab: BrowserTab, limit: Int) {
+  enter_limit(tab, "{limit}")
+  if not ticked(tab).2 { tab.click("Nobody has over {limit}% of the power") }
+}

@@ -18,7 +18,10 @@ pub action copy_link() {
   address = window.location.href
   (here, _) = address.cut('#')
   if await Clipboard.write("{here}{fragment}") {
-    toasts.show("Copied a link to these founders, rules and charters.", kind: :success)
+    toasts.show(
+      "Copied a link to these founders, rules, requirements and charters.",
+      kind: :success,
+    )
   } else {
     toasts.show("This browser wouldn’t copy the link.", kind: :error)
   }
@@ -45,7 +48,7 @@ pub view SharedPlanQuestion() {
   if @offered is some(shared) {
     <AlertDialog class="confirm" aria-label="Open the shared plan?" on.close={@offered = none}>
       <h2>"Open the shared plan?"</h2>
-      <p>"Its founders and rules will replace yours. Your saved charters stay."</p>
+      <p>"Its founders, rules and requirements will replace yours. Your saved charters stay."</p>
       <div class="confirm-buttons">
         <button on.click={@offered = none}>"Cancel"</button>
         <button

@@ -1,5 +1,5 @@
 import test_tabs { BrowserTab, css, open_tab }
-import ./helpers { open_with, quartet, readings, ribbon_labels, save_as }
+import ./helpers { link_from, open_with, quartet, readings, ribbon_labels, save_as, ticked }
 
 with test_tabs
 
@@ -10,13 +10,6 @@ fn shared_address() -> Text {
   tab.type("Head count", "2")
   save_as(tab, "50% & “more” #1")
   link_from(tab)
-}
-
-fn link_from(tab: BrowserTab) -> Text {
-  tab.click("Copy link")
-  link = tab.copied() else panic("nothing was copied")
-  (_, fragment) = link.cut('#')
-  "/#{fragment else ""}"
 }
 
 test "a link opens the same plan in another browser, and only once" {
@@ -115,4 +108,11 @@ test "an earlier plan whose names differ only by an invisible character still op
 
   tab = open_earlier(roster.join(","), "", is_link: each(false, true))
   expect ribbon_labels(tab) == ["Ann 75.0% 100%", "Ann\u{200B} 25.0% 0%"]
+}
+
+test "a plan from before there were requirements gets the first two alone" {
+  roster = `{"name":"Ann","employer":"","hours":0,"dollars":30}`
+  tab = open_earlier(roster, "", is_link: each(false, true))
+  expect ribbon_labels(tab) == ["Ann 100% 100%"]
+  expect ticked(tab) == (true, true, false, "50")
 }

@@ -7,6 +7,7 @@ import ./rules/game { Heads }
 import ./rules/founders { Roster }
 import ./rules/example
 import ./rules/plan { Plan }
+import ./rules/requirements { Limit, Requirement }
 
 live saved = storage.slot("plan", example.start(), on.outside_change: offer_undo.stop())
 
@@ -16,6 +17,7 @@ pub live roster = @saved.value.roster
 pub live rules = @saved.value.rules
 pub live together = @saved.value.together
 pub live charters = @saved.value.charters
+pub live required = @saved.value.required
 
 pub live current = assembly.convene(@roster, @rules, @together)
 pub live shared_employers = founders.shared_employers(@roster)
@@ -59,6 +61,12 @@ pub fn set_together(employer: Str, is_together: Bool) {
     if is_together { it.together.push(employer) }
   })
 }
+
+pub fn set_required(requirement: Requirement, is_required: Bool) {
+  change(it => it.required.set(requirement, is_required))
+}
+
+pub fn set_limit(limit: Limit) { change(it => it.required.limit = limit) }
 
 pub fn save_charter(name: Str) {
   change_with_undo("Saved “{name}”.", it => it.save_charter(name))

@@ -4,10 +4,17 @@ import unicode { name_key }
 import ./charter { Charter, Rules }
 import ./example
 import ./founders { Roster }
+import ./requirements { Requirements }
 
 // `together` names the employers whose people are supposed to vote as one.
-pub data Plan { roster: Roster, rules: Rules, together: List<Text>, charters: List<Charter> }
-  where names_differ(charters)
+pub data Plan {
+  roster: Roster,
+  rules: Rules,
+  together: List<Text>,
+  charters: List<Charter>,
+  // Older plans and links don't have these.
+  required: Requirements = Requirements {},
+} where names_differ(charters)
 
 pub Plan is Json
 
@@ -53,6 +60,7 @@ pub fn Plan.set_roster(edit self, roster: Roster) {
 // go if nothing in it has been changed, since they're nobody's work.
 pub fn Plan.adopt(edit self, shared: Plan) {
   claim @roster == shared.roster and @rules == shared.rules and @together == shared.together
+  claim @required == shared.required
   claim old self == example.start() or every own in old @charters { @charters.has(own) }
   claim every theirs in shared.charters {
     any kept in @charters { stands_for(kept, theirs) }
@@ -68,6 +76,7 @@ pub fn Plan.adopt(edit self, shared: Plan) {
   @roster = shared.roster
   @rules = shared.rules
   @together = shared.together
+  @required = shared.required
   for theirs in reverse shared.charters { @add_beside_others(theirs) }
 }
 

@@ -8,7 +8,7 @@ pub view Masthead() {
   action start_over() {
     skip if running
 
-    detail = "The example will replace your founders, rules and saved charters."
+    detail = "The example will replace your founders, rules, requirements and saved charters."
     if await dialog.confirm(
       "Start over?",
       detail: detail,
@@ -36,6 +36,7 @@ pub view Masthead() {
       <a class="narrow-only" href="#rules">"Change the rules"</a>
       <a href="#coalitions">"Try a vote"</a>
       <a href="#majorities">"Every majority"</a>
+      <a href="#fair-rules">"Fair rules"</a>
       <a href="#charters">"Charters and blocs"</a>
       <a href="#founders">"Put in your own group"</a>
     </nav>
