@@ -101,14 +101,11 @@ pub fn convene(roster: Roster, rules: Rules, together: [Text]) -> Assembly {
   prove every members in unsorted { 0 <= blocs.total_of(members, amounts) }
   prove every members in unsorted { blocs.total_of(members, amounts) <= total_weight }
 
-  groups = unsorted.sorted_by(members => -weight_of(members, own_weights))
+  groups = heaviest_first(unsorted, own_weights)
   prove groups.sum(members => blocs.total_of(members, amounts)) == total_weight
   prove every members in groups { 0 <= blocs.total_of(members, amounts) <= total_weight }
   game = Game {
-    voters: groups.map(members => Voter {
-      weight: weight_of(members, own_weights),
-      heads: members.size,
-    }),
+    voters: as_voters(groups, own_weights),
     weight_needed: rules.majority.weight_needed(total_weight),
     heads_needed: rules.heads_needed(roster.size),
   }
@@ -130,6 +127,14 @@ pub fn convene(roster: Roster, rules: Rules, together: [Text]) -> Assembly {
   }
 
   Assembly { game, total_weight, seats }
+}
+
+pub fn heaviest_first(groups: [List<Size>], own_weights: [Weight]) -> List<List<Size>> {
+  groups.sorted_by(members => -weight_of(members, own_weights))
+}
+
+pub fn as_voters(groups: [List<Size>], own_weights: [Weight]) -> List<Voter> {
+  groups.map(members => Voter { weight: weight_of(members, own_weights), heads: members.size })
 }
 
 fn weight_of(members: [Size], own_weights: [Weight]) -> Int {

@@ -83,7 +83,8 @@ pub fn form(people: [Founder], together: [Text]) -> List<List<Size>> {
 fn vote_alike(a: Founder, b: Founder, together: [Text]) -> Bool {
   claim result == are_joined(a, b, together)
 
-  together.any(employer => a.works_for(employer) and b.works_for(employer))
+  // Most pairs aren't colleagues, so that's asked first.
+  founders.is_same_name(a.employer, b.employer) and together.any(employer => a.works_for(employer))
 }
 
 // What these members have among them, given each person's amount.

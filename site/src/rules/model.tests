@@ -65,6 +65,19 @@ pub fn Group.lifted(self) -> List<Text> {
   lifted.map(voter => voter.name)
 }
 
+// Each setting of the switches, as the employers that are switched on.
+pub fn Group.line_ups(self) -> List<List<Text>> {
+  var switches = List<Text>()
+  for at, person in @people {
+    staff = @staff(person.employer)
+    if staff.size > 1 and staff[0] == at { switches.push(person.employer) }
+  }
+
+  places = List.filled_by(switches.size, at => Size(at))
+  settings = List.filled_by(1 << switches.size, bits => places.filter(at => includes(bits, at)))
+  settings.sorted_by(on => (on.size, copy on)).map(on => on.map(at => switches[at]))
+}
+
 fn includes(coalition: Int, voter: Size) -> Bool { ((coalition >> voter) & 1) == 1 }
 
 pub fn Group.staff(self, employer: Str) -> List<Size> {
