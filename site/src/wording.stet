@@ -5,7 +5,9 @@ import ./rules/findings { Lift }
 import ./rules/founders { Founder }
 import ./rules/game { Heads, Weight }
 import ./rules/near_miss
+import ./rules/requirements { Limit }
 import ./rules/share
+import ./rules/verdict { Breach, Verdict }
 
 pub fn listed(items: [Text]) -> Text {
   if items.size <= 1 { return items.join("") }
@@ -93,4 +95,27 @@ pub fn clause(rules: Rules, group_size: Size) -> Text {
 pub fn head_count(held: Heads, group_size: Size) -> Text {
   if held == 0 { return "none" }
   if held > group_size { "{held}, so everyone" } else { "{held} of {people(group_size)}" }
+}
+
+pub fn verdict(found: Verdict) -> Text {
+  (verb, extent) = if found.failing == 0 { ("Meets", "all") } else { ("Fails", "{found.failing} of") }
+  if found.tried == 1 { return "{verb} your requirements." }
+  "{verb} your requirements in {extent} {found.tried} line-ups."
+}
+
+pub fn breach(found: Breach, limit: Limit) -> Text {
+  line_up = match found.together.size {
+    0 => "everyone apart"
+    1 => "{found.together[0]} together"
+    else => "{listed(found.together)} each together"
+  }
+
+  has = if found.at_fault.size == 1 { "has" } else { "have" }
+  fault = match found.requirement {
+    :no_veto => "can block alone"
+    :no_wasted_vote => "{has} no say"
+    :power_limit => "{has} over {limit}% of the power"
+  }
+
+  "With {line_up}, {listed(found.at_fault.map(seat => seat.name))} {fault}."
 }

@@ -3,6 +3,7 @@
 import random
 import ./charter { Blend, Majority, Rules }
 import ./founders { Founder, max_dollars, max_hours }
+import ./requirements { Requirements }
 
 // `together` names the employers whose people vote as one.
 pub data Group { people: List<Founder>, rules: Rules, together: List<Text> }
@@ -76,6 +77,55 @@ pub fn Group.line_ups(self) -> List<List<Text>> {
   places = List.filled_by(switches.size, at => Size(at))
   settings = List.filled_by(1 << switches.size, bits => places.filter(at => includes(bits, at)))
   settings.sorted_by(on => (on.size, copy on)).map(on => on.map(at => switches[at]))
+}
+
+// For each of the three requirements, the names of the voters who break it, heaviest first.
+fn Group.at_fault(self, required: Requirements) -> List<List<Text>> {
+  voters = @standings().sorted_by(voter => -@weight(voter.members).0)
+  all = voters.sum(voter => voter.decisive)
+  found = [
+    voters.filter(voter => required.no_veto and voter.blocks_alone),
+    voters.filter(voter => required.no_wasted_vote and voter.never_matters),
+    voters.filter(voter => required.power_limit and voter.decisive > all * required.limit / 100),
+  ]
+
+  found.map(some_voters => some_voters.map(voter => voter.name))
+}
+
+// The verdict, and the lines under it.
+pub fn Group.verdict(self, required: Requirements) -> List<Text> {
+  settings = @line_ups()
+  faults = settings.map(together => Group { ..self, together }.at_fault(required))
+  failing = faults.count(found => found.any(names => names.size > 0))
+  var lines: List<Text> = [
+    match (failing, settings.size) {
+      (0, 1) => "Meets your requirements."
+      (_, 1) => "Fails your requirements."
+      (0, all) => "Meets your requirements in all {all} line-ups."
+      (_, all) => "Fails your requirements in {failing} of {all} line-ups."
+    },
+  ]
+
+  for kind in 0..3 {
+    first = faults.find_where(found => found[kind].size > 0) else continue
+    (on, names) = (settings[first], faults[first][kind])
+    who = ["everyone apart", "{in_words(on)} together", "{in_words(on)} each together"]
+    have = if names.size > 1 { "have" } else { "has" }
+    what = ["can block alone", "{have} no say", "{have} over {required.limit}% of the power"]
+    lines.push("With {who[min(on.size, 2)]}, {in_words(names)} {what[kind]}.")
+  }
+
+  lines
+}
+
+fn in_words(names: [Text]) -> Text {
+  var words = ""
+  for at, name in names {
+    if at > 0 { words.add(if at == names.size - 1 { " and " } else { ", " }) }
+    words.add(name)
+  }
+
+  words
 }
 
 fn includes(coalition: Int, voter: Size) -> Bool { ((coalition >> voter) & 1) == 1 }
