@@ -61,7 +61,7 @@ main > aside { grid-area: 1 / 1 / span 7; }
 .key { display: flex; flex-wrap: wrap; gap: 0.25rem 1rem; margin: 0; padding: 0; font-size: 0.8rem; list-style: none; }
 .key li { display: flex; align-items: center; gap: 0.35rem; margin: 0; }
 
-.overview { display: grid; grid-template-columns: minmax(0, 1fr) 16rem; gap: 1.5rem; }
+.overview { display: grid; grid-template-columns: minmax(0, 1fr) 16rem; gap: 1.5rem; outline: none; }
 
 @media (max-width: 76rem) {
   .overview { grid-template-columns: minmax(0, 1fr); }

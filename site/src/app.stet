@@ -29,7 +29,7 @@ view Page() {
       </p>
     }
     <main>
-      <section class="overview panel" aria-label="Weight and power">
+      <section id="picture" class="overview panel" aria-label="Weight and power" tabindex="-1">
         <Ribbons/>
         <Findings/>
       </section>

@@ -107,3 +107,19 @@ pub fn require_limit(tab: BrowserTab, limit: Int) {
   enter_limit(tab, "{limit}")
   if not ticked(tab).2 { tab.click("Nobody has over {limit}% of the power") }
 }
+
+// The verdict on the rules that are set, and the lines under it.
+pub fn verdict_lines(tab: BrowserTab) -> List<Text> { tab.texts(css("#fair-rules .judgment p")) }
+
+pub const two_blocs = "Ann,Acme,0,10\nBob,Acme,0,10\nCal,Bolt,0,10\nDot,Bolt,0,10\nEve,,0,20\nFay,,0,10"
+
+// Fourteen founders, each of whom has done and given more than the last.
+pub fn seven_pairs(has_employers: Bool = true) -> Text {
+  var list = ""
+  for i in 1..=14 {
+    employer = if has_employers { "E{(i + 1) / 2}" } else { "" }
+    list.add("P{i},{employer},{100 * i},{100 * i * i}\n")
+  }
+
+  list
+}

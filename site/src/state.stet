@@ -6,6 +6,7 @@ import ./rules/charter { Blend, Charter, Majority }
 import ./rules/game { Heads }
 import ./rules/founders { Roster }
 import ./rules/example
+import ./rules/line_ups { LineUps }
 import ./rules/plan { Plan }
 import ./rules/requirements { Limit, Requirement }
 
@@ -21,6 +22,7 @@ pub live required = @saved.value.required
 
 pub live current = assembly.convene(@roster, @rules, @together)
 pub live shared_employers = founders.shared_employers(@roster)
+pub live line_ups = LineUps(@roster)
 
 // Each employer that could form a bloc has a color, numbered from 1. Everyone else has color 0.
 pub fn tone_of(employer: Str) -> Int {
@@ -61,6 +63,8 @@ pub fn set_together(employer: Str, is_together: Bool) {
     if is_together { it.together.push(employer) }
   })
 }
+
+pub fn set_line_up(employers: [Text]) { change(it => it.together = employers.list()) }
 
 pub fn set_required(requirement: Requirement, is_required: Bool) {
   change(it => it.required.set(requirement, is_required))

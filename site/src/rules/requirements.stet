@@ -26,6 +26,8 @@ pub fn Requirements.has(self, requirement: Requirement) -> Bool {
   }
 }
 
+pub fn Requirements.is_empty(self) -> Bool { not Requirement.all.any(each => @has(each)) }
+
 pub fn Requirements.set(edit self, requirement: Requirement, is_required: Bool) {
   match requirement {
     :no_veto => @no_veto = is_required

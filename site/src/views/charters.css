@@ -8,6 +8,7 @@ li.saved + li.saved { border-top: 1px solid var(--border); }
 h3 { margin: 0; font: 600 1.2rem / 1.25 var(--font-heading); overflow-wrap: anywhere; }
 .badge { margin-left: 0.5rem; font-family: var(--font-sans); letter-spacing: 0; vertical-align: middle; }
 .clause { margin: 0; color: var(--muted-foreground); font-size: 0.85rem; }
+.judged { font-size: 0.85rem; }
 
 form { display: flex; flex-flow: row nowrap; gap: 0.4rem; }
 form input { flex: 1; min-width: 0; }

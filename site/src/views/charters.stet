@@ -5,6 +5,7 @@ import ../rules/founders
 import ../state
 import ../wording
 import ./outcomes { Outcomes }
+import ./verdict { VerdictOn }
 
 pub view Charters() {
   var picked = ""
@@ -94,6 +95,9 @@ view SavedCharter(saved: Charter, employer: Str) {
         }
       </h3>
       <Clause rules={saved.rules}/>
+      if not state.required.is_empty() {
+        <div class="judged"><VerdictOn rules={saved.rules}/></div>
+      }
       <div class="row">
         <button class="small" aria-label="Use {saved.name}" on.click={state.use_charter(saved)}>
           "Use"

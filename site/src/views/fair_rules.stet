@@ -1,6 +1,7 @@
-// Where the founders say what they require of their rules.
+// Where the founders say what they require of their rules, and see whether they have it.
 import ../rules/requirements { Limit, Requirement }
 import ../state
+import ./verdict { VerdictOn }
 
 pub view FairRules() {
   <section id="fair-rules" class="panel">
@@ -14,6 +15,14 @@ pub view FairRules() {
     </header>
     <div class="halves">
       <Checklist/>
+      <div class="present">
+        <h3>"The rules you’ve set"</h3>
+        if state.required.is_empty() {
+          <p class="muted">"Tick a requirement to have them checked."</p>
+        } else {
+          <VerdictOn rules={state.rules} can_show={true}/>
+        }
+      </div>
     </div>
   </section>
 }
