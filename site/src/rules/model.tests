@@ -4,6 +4,7 @@ import random
 import ./charter { Blend, Majority, Rules }
 import ./founders { Founder, max_dollars, max_hours }
 import ./requirements { Requirements }
+import ./search { Kept }
 
 // `together` names the employers whose people vote as one.
 pub data Group { people: List<Founder>, rules: Rules, together: List<Text> }
@@ -116,6 +117,39 @@ pub fn Group.verdict(self, required: Requirements) -> List<Text> {
   }
 
   lines
+}
+
+// Lists all the rules that are to be tried, nearest first, and takes the first that will do.
+pub fn Group.nearest(self, required: Requirements, kept: Kept) -> Rules? {
+  var slider: List<Majority> = [:more_than_half]
+  for percent in 51..=66 { slider.push(:at_least(percent)) }
+  slider.push(:two_thirds)
+  for percent in 67..=100 { slider.push(:at_least(percent)) }
+  (was, start) = (@rules.blend, slider.find(@rules.majority) else panic("it's on the slider"))
+
+  // They're listed in the order that settles ties, which the sort keeps.
+  var tried = List<((Int, Int, Int), Rules)>()
+  for equal in reverse 0..=100 {
+    for work in reverse 0..=100 - equal {
+      blend = Blend { equal, work, money: 100 - equal - work }
+      if blend != was and (kept.blend or equal % 5 != 0 or work % 5 != 0) { continue }
+      change = (equal - was.equal).abs() + (work - was.work).abs() + (blend.money - was.money).abs()
+      for step, majority in slider {
+        if step != start and kept.majority { continue }
+        for head_count in 0..=14 {
+          more_heads = head_count - @rules.head_count
+          if more_heads != 0 and (kept.head_count or head_count > @people.size) { continue }
+          distance = (change, (Int(step) - start).abs(), more_heads.abs())
+          tried.push((distance, Rules { blend, majority, head_count }))
+        }
+      }
+    }
+  }
+
+  settings = @line_ups().reversed()
+  tried.sorted_by(it => it.0).map(it => it.1).first_where(rules => settings.all(together => {
+    Group { ..self, rules, together }.at_fault(required).all(names => names.is_empty())
+  }))
 }
 
 fn in_words(names: [Text]) -> Text {
