@@ -2,7 +2,7 @@
 import storage
 import widgets/toasts
 import ./rules/assembly
-import ./rules/charter { Blend, Charter, Majority }
+import ./rules/charter { Blend, Charter, Majority, Rules }
 import ./rules/game { Heads }
 import ./rules/founders { Roster }
 import ./rules/example
@@ -78,6 +78,10 @@ pub fn save_charter(name: Str) {
 
 pub fn use_charter(chosen: Charter) {
   change_with_undo("Now using “{chosen.name}”.", it => it.rules = chosen.rules)
+}
+
+pub fn use_rules(found: Rules) {
+  change_with_undo("Now using the rules that were found.", it => it.rules = found)
 }
 
 pub fn delete_charter(name: Str) {

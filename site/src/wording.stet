@@ -6,6 +6,7 @@ import ./rules/founders { Founder }
 import ./rules/game { Heads, Weight }
 import ./rules/near_miss
 import ./rules/requirements { Limit }
+import ./rules/search { Kept }
 import ./rules/share
 import ./rules/verdict { Breach, Verdict }
 
@@ -118,4 +119,16 @@ pub fn breach(found: Breach, limit: Limit) -> Text {
   }
 
   "With {line_up}, {listed(found.at_fault.map(seat => seat.name))} {fault}."
+}
+
+pub fn tried(kept: Kept) -> Text {
+  blends = if kept.blend { "only your blend" } else { "your blend and every blend in multiples of 5%" }
+  majorities = if kept.majority { "only your majority" } else { "every majority" }
+  head_counts = if kept.head_count {
+    "only your head count"
+  } else {
+    "your head count and every one from none to everyone"
+  }
+
+  "The search tried {blends}, with {majorities}, and with {head_counts}."
 }

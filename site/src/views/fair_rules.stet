@@ -1,6 +1,7 @@
-// Where the founders say what they require of their rules, and see whether they have it.
+// Where the founders say what they require of their rules, see whether they have it, and look for it.
 import ../rules/requirements { Limit, Requirement }
 import ../state
+import ./search { Search }
 import ./verdict { VerdictOn }
 
 pub view FairRules() {
@@ -24,6 +25,7 @@ pub view FairRules() {
         }
       </div>
     </div>
+    <Search/>
   </section>
 }
 
