@@ -53,3 +53,7 @@ pub fn Requirements.broken_in(self, game: Game) -> List<Requirement> {
   all_decisive = powers.sum(own => own.decisive)
   Requirement.all.filter(requirement => powers.any(own => @forbids(requirement, own, all_decisive)))
 }
+
+pub fn Requirements.is_out_of_reach(self, voters: Size) -> Bool {
+  @power_limit and @limit * voters < 100
+}

@@ -13,6 +13,13 @@ pub data Question { roster: Roster, present: Rules, required: Requirements, kept
 
 pub fn nearest(asked: Question) -> Rules? {
   line_ups = LineUps(asked.roster)
+
+  // Someone always has at least an equal share of the power. A search for less would be the
+  // slowest.
+  if line_ups.all.any(line_up => asked.required.is_out_of_reach(line_up.groups.size)) {
+    return none
+  }
+
   (all_majorities, head_counts) = (asked.majorities(), asked.head_counts())
 
   // The line-ups with the most blocs are the quickest to count.

@@ -65,6 +65,24 @@ test "searches for fourteen founders" {
   expect answer(Question { ..from_example(up_to(limit)), roster }) == expected
 }
 
+test "a limit of exactly an equal share can be met" {
+  asked = Question { ..from_example(up_to(25)), roster: by_money(two_blocs).roster }
+  expect answer(Question { ..asked, required: Requirements { ..up_to(25), no_veto: false } })
+    == "10/45/45, two thirds, 6"
+  expect answer(Question { ..asked, required: Requirements { ..up_to(24), no_veto: false } })
+    == "none"
+}
+
+test "the slowest search that's known counts thirteen near equals under all the rules, in vain" {
+  set_time_limit(120s)
+  var people = model.at_the_limits(:two_thirds, head_count: 0, blocs: 0).people
+  for at in 0..people.size {
+    people[at].employer = if at < 2 { "Acme" } else { "" }
+  }
+
+  expect answer(Question { ..from_example(up_to(8)), roster: people }) == "none"
+}
+
 type People = Int where 1 <= it <= 5
 
 test "the answer is the model's" (seed: u64, size: People, required: Requirements, kept: Kept) {
