@@ -111,7 +111,8 @@ pub fn require_limit(tab: BrowserTab, limit: Int) {
 // The verdict on the rules that are set, and the lines under it.
 pub fn verdict_lines(tab: BrowserTab) -> List<Text> { tab.texts(css("#fair-rules .judgment p")) }
 
-pub const two_blocs = "Ann,Acme,0,10\nBob,Acme,0,10\nCal,Bolt,0,10\nDot,Bolt,0,10\nEve,,0,20\nFay,,0,10"
+pub const two_blocs =
+  "Ann,Acme,0,10\nBob,Acme,0,10\nCal,Bolt,0,10\nDot,Bolt,0,10\nEve,,0,20\nFay,,0,10"
 
 // Fourteen founders, each of whom has done and given more than the last.
 pub fn seven_pairs(has_employers: Bool = true) -> Text {

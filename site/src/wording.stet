@@ -99,7 +99,12 @@ pub fn head_count(held: Heads, group_size: Size) -> Text {
 }
 
 pub fn verdict(found: Verdict) -> Text {
-  (verb, extent) = if found.failing == 0 { ("Meets", "all") } else { ("Fails", "{found.failing} of") }
+  (verb, extent) = if found.failing == 0 {
+    ("Meets", "all")
+  } else {
+    ("Fails", "{found.failing} of")
+  }
+
   if found.tried == 1 { return "{verb} your requirements." }
   "{verb} your requirements in {extent} {found.tried} line-ups."
 }
@@ -122,7 +127,12 @@ pub fn breach(found: Breach, limit: Limit) -> Text {
 }
 
 pub fn tried(kept: Kept) -> Text {
-  blends = if kept.blend { "only your blend" } else { "your blend and every blend in multiples of 5%" }
+  blends = if kept.blend {
+    "only your blend"
+  } else {
+    "your blend and every blend in multiples of 5%"
+  }
+
   majorities = if kept.majority { "only your majority" } else { "every majority" }
   head_counts = if kept.head_count {
     "only your head count"

@@ -155,7 +155,10 @@ pub fn Group.nearest(self, required: Requirements, kept: Kept) -> Rules? {
 fn in_words(names: [Text]) -> Text {
   var words = ""
   for at, name in names {
-    if at > 0 { words.add(if at == names.size - 1 { " and " } else { ", " }) }
+    if at > 0 {
+      words.add(if at == names.size - 1 { " and " } else { ", " })
+    }
+
     words.add(name)
   }
 

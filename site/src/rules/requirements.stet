@@ -1,7 +1,8 @@
 // What the founders require of their rules.
 import json { Json }
-import ./game { Game }
-import ./power { Power }
+import ./banzhaf { coalitions, times_decisive }
+import ./game { Game, is_decisive, wins }
+import ./power { Power, all_times_decisive }
 
 // They're in the order that the page lists them.
 pub type Requirement = no_veto | no_wasted_vote | power_limit
@@ -36,6 +37,33 @@ pub fn Requirements.set(edit self, requirement: Requirement, is_required: Bool) 
   }
 }
 
+// What each requirement means, over all the coalitions. One that isn't ticked is never broken.
+pub spec fn breaks(
+  required: Requirements,
+  requirement: Requirement,
+  game: Game,
+  voter: Int,
+) -> Bool {
+  all = coalitions(game.voters.size)
+  match requirement {
+    :no_veto => required.no_veto and every votes in all {
+      if wins(game, votes) { votes.get(voter) == true }
+    }
+    :no_wasted_vote => required.no_wasted_vote
+      and every votes in all { not is_decisive(game, votes, voter) }
+    :power_limit => required.power_limit
+      and 100 * times_decisive(game, voter) > required.limit * all_times_decisive(game)
+  }
+}
+
+pub spec fn is_broken(required: Requirements, requirement: Requirement, game: Game) -> Bool {
+  any voter in 0..game.voters.size { breaks(required, requirement, game, voter) }
+}
+
+pub spec fn are_met(required: Requirements, game: Game) -> Bool {
+  every requirement: Requirement { not is_broken(required, requirement, game) }
+}
+
 // Whether a voter with this power breaks the requirement. `all_decisive` is all the voters' counts.
 pub fn Requirements.forbids(self, requirement: Requirement, own: Power, all_decisive: Int) -> Bool {
   @has(requirement) and match requirement {
@@ -45,12 +73,43 @@ pub fn Requirements.forbids(self, requirement: Requirement, own: Power, all_deci
   }
 }
 
+pub proof fn forbids_what_breaks(
+  required: Requirements,
+  game: Game,
+  powers: [Power],
+  all_decisive: Int,
+) {
+  require powers.size == game.voters.size, all_decisive == powers.sum(own => own.decisive)
+  require every voter, own in powers { power.describes(own, game, voter) }
+  claim every voter, own in powers {
+    every requirement: Requirement {
+      required.forbids(requirement, own, all_decisive) == breaks(required, requirement, game, voter)
+    }
+  }
+
+  prove powers.map(own => own.decisive)
+    == range_list(0, powers.size).map(voter => times_decisive(game, voter))
+  prove all_decisive == all_times_decisive(game)
+  prove 0 <= all_decisive <= 14 * 16384
+}
+
 // The voters come heaviest first, as in an assembly.
 pub fn Requirements.broken_in(self, game: Game) -> List<Requirement> {
+  claim every requirement: Requirement {
+    result.has(requirement) == is_broken(self, requirement, game)
+  }
+
+  claim result.is_empty() == are_met(self, game)
+
   // The count settles the last voter first, and can stop far sooner if that's the heaviest.
   backward = Game { ..game, voters: game.voters.reversed() }
   powers = power.measure(backward).reversed()
+  prove every voter, own in powers { power.describes(own, game, voter) } by {
+    power.order_is_ignored(backward, game, own, voter)
+  }
+
   all_decisive = powers.sum(own => own.decisive)
+  proof forbids_what_breaks(self, game, powers, all_decisive)
   Requirement.all.filter(requirement => powers.any(own => @forbids(requirement, own, all_decisive)))
 }
 

@@ -1,4 +1,5 @@
-// Where the founders say what they require of their rules, see whether they have it, and look for it.
+// Where the founders say what they require of their rules, see whether they have it, and look for
+// it.
 import ../rules/requirements { Limit, Requirement }
 import ../state
 import ./search { Search }
