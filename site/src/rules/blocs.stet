@@ -2,6 +2,7 @@
 // own.
 import unicode { name_key }
 import ./founders { Founder }
+import ./game { max_voters }
 
 part proofs/blocs
 
@@ -23,9 +24,28 @@ pub spec fn is_one_voter(members: [Size], people: [Founder], together: [Text]) -
   }
 }
 
+// The voters that the first `count` people make up, in the order of their first members.
+pub spec fn formed(people: [Founder], together: [Text], count: Int) -> List<List<Size>> {
+  require 0 <= count <= people.size <= max_voters
+  claim result.size <= count
+  claim every members in result {
+    1 <= members.size <= count and every member in members { member < count }
+  }
+
+  decreases count
+
+  if count == 0 { return [] }
+  (voters, last) = (formed(people, together, count - 1), Size(count - 1))
+  match voters.find_where(members => are_joined(people[members[0]], people[last], together)) {
+    some(bloc) => voters.with_item_at(bloc, voters[bloc] + [last])
+    none => voters + [[last]]
+  }
+}
+
 // Returns each voter's members, by their places among `people`. `together` names the employers
 // whose people vote as one.
 pub fn form(people: [Founder], together: [Text]) -> List<List<Size>> {
+  claim if people.size <= max_voters { result == formed(people, together, people.size) }
   claim result.size <= people.size
   claim every members in result {
     1 <= members.size <= people.size and every member in members { member < people.size }
@@ -40,6 +60,7 @@ pub fn form(people: [Founder], together: [Text]) -> List<List<Size>> {
 
   var voters = List<List<Size>>()
   for at, person in people {
+    invariant if people.size <= max_voters { voters == formed(people, together, at) }
     invariant voters.size <= at
     invariant every members in voters {
       1 <= members.size <= at and every member in members { member < at }
@@ -85,6 +106,32 @@ fn vote_alike(a: Founder, b: Founder, together: [Text]) -> Bool {
 
   // Most pairs aren't colleagues, so that's asked first.
   founders.is_same_name(a.employer, b.employer) and together.any(employer => a.works_for(employer))
+}
+
+pub spec fn join_alike(people: [Founder], together: [Text], others: [Text]) -> Bool {
+  every later, person in people {
+    every earlier in 0..later {
+      are_joined(people[earlier], person, together) == are_joined(people[earlier], person, others)
+    }
+  }
+}
+
+// The voters depend only on who is joined, and not on how the employers are listed or spelled.
+pub proof fn only_joins_matter(people: [Founder], together: [Text], others: [Text], count: Int) {
+  require 0 <= count <= people.size <= max_voters
+  require join_alike(people, together, others)
+  claim formed(people, together, count) == formed(people, others, count)
+
+  if count > 0 {
+    only_joins_matter(people, together, others, count - 1)
+    (voters, last) = (formed(people, together, count - 1), people[count - 1])
+    prove every members in voters {
+      are_joined(people[members[0]], last, together) == are_joined(people[members[0]], last, others)
+    }
+
+    prove voters.find_where(members => are_joined(people[members[0]], last, together))
+      == voters.find_where(members => are_joined(people[members[0]], last, others))
+  }
 }
 
 // What these members have among them, given each person's amount.

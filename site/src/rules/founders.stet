@@ -91,8 +91,21 @@ pub fn Founder.works_for(self, employer: Str) -> Bool {
 
 // Each employer once, as it was first spelled.
 pub fn employers(people: [Founder]) -> List<Text> {
+  claim every known in result { is_employer(known) }
+  claim every person in people {
+    if is_employer(person.employer) {
+      any known in result { person.works_for(known) }
+    }
+  }
+
   var found = List<Text>()
-  for person in people {
+  for at, person in people {
+    invariant every done in people[..at] {
+      if is_employer(done.employer) {
+        any known in found { done.works_for(known) }
+      }
+    }
+
     if person.works_for(person.employer) and not found.any(known => person.works_for(known)) {
       found.push(person.employer)
     }
@@ -101,7 +114,19 @@ pub fn employers(people: [Founder]) -> List<Text> {
   found
 }
 
+pub spec fn has_colleagues(people: [Founder], employer: Str) -> Bool {
+  key = unicode.name_key(employer)
+  key != unicode.name_key("")
+    and key != unicode.name_key("Independent")
+    and any later, person in people {
+      unicode.name_key(person.employer) == key
+        and any earlier in 0..later { unicode.name_key(people[earlier].employer) == key }
+    }
+}
+
 pub fn staff_size(people: [Founder], employer: Str) -> Int {
+  claim if has_colleagues(people, employer) { result > 1 }
+
   people.count(person => person.works_for(employer))
 }
 
@@ -112,5 +137,38 @@ pub fn shared_employers(people: [Founder]) -> List<Text> {
     not is_same_name(employer, "") and not is_same_name(employer, "Independent")
   }
 
-  employers(people).filter(employer => staff_size(people, employer) > 1)
+  claim covers_colleagues(result, people)
+
+  all = employers(people)
+  shared = all.filter(employer => staff_size(people, employer) > 1)
+  prove every employer in all {
+    if has_colleagues(people, employer) { shared.has(employer) }
+  }
+
+  prove covers_colleagues(all, people)
+  proof still_covers(all, shared, people)
+  shared
+}
+
+// Any two colleagues' employer is among these names.
+pub spec fn covers_colleagues(names: [Text], people: [Founder]) -> Bool {
+  every later, person in people {
+    key = unicode.name_key(person.employer)
+    every earlier in 0..later {
+      if key == unicode.name_key(people[earlier].employer)
+          and key != unicode.name_key("")
+          and key != unicode.name_key("Independent") {
+        any name in names { unicode.name_key(name) == key }
+      }
+    }
+  }
+}
+
+proof fn still_covers(all: [Text], shared: [Text], people: [Founder]) {
+  require covers_colleagues(all, people)
+  require every employer in all {
+    if has_colleagues(people, employer) { shared.has(employer) }
+  }
+
+  claim covers_colleagues(shared, people)
 }

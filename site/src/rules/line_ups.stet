@@ -1,8 +1,9 @@
 // Every setting of the "votes together" switches, and who the voters are in each.
+import unicode { name_key }
 import ./assembly
-import ./blocs
+import ./blocs { are_joined, formed }
 import ./charter { Blend, Rules }
-import ./founders { Roster }
+import ./founders { Founder, Roster }
 import ./game { Game, Voter, Weight }
 import ./weights
 
@@ -11,20 +12,55 @@ pub data LineUp { together: List<Text>, groups: List<List<Size>> }
 
 // Comparing employers is slow, so it's done once for a roster, and not again for each set of rules.
 pub type LineUps { pub readonly roster: Roster, pub readonly all: List<LineUp> }
+  claim every line_up in @all {
+    line_up.groups == formed(@roster, line_up.together, @roster.size)
+  }
+  // However the switches are set, one of the line-ups has just those voters.
+  claim every together: List<Text> {
+    any line_up in @all { line_up.groups == formed(@roster, together, @roster.size) }
+  }
 
 // Fewer blocs come first, and then the switches' order.
 pub fn LineUps.new(roster: Roster) -> LineUps {
-  settings = choices_from(founders.shared_employers(roster)).sorted_by(together => together.size)
+  switches = founders.shared_employers(roster)
+  settings = choices_from(switches).sorted_by(together => together.size)
+  prove every together: List<Text> {
+    any setting in settings {
+      formed(roster, setting, roster.size) == formed(roster, together, roster.size)
+    }
+  } by {
+    prove settings.has(switched_on(switches, together))
+    same_joins(roster, switches, together)
+    prove roster.size <= 14
+    prove blocs.join_alike(roster, together, switched_on(switches, together))
+    blocs.only_joins_matter(roster, together, switched_on(switches, together), roster.size)
+  }
+
   LineUps {
     roster,
     all: settings.map(together => LineUp { together, groups: blocs.form(roster, together) }),
   }
 }
 
+spec fn switched_on(employers: [Text], together: [Text]) -> List<Text> {
+  employers.filter(employer => together.any(other => name_key(other) == name_key(employer)))
+}
+
+proof fn same_joins(people: [Founder], switches: [Text], together: [Text]) {
+  require founders.covers_colleagues(switches, people)
+  claim blocs.join_alike(people, together, switched_on(switches, together))
+}
+
 // Every choice of these employers. Those that have an earlier one come before those that don't.
 fn choices_from(employers: [Text]) -> List<List<Text>> {
+  claim every together: List<Text> { result.has(switched_on(employers, together)) }
+
   var choices: List<List<Text>> = [[]]
-  for employer in reverse employers { choices = choices.map(later => [employer] + later) + choices }
+  for at, employer in reverse employers {
+    invariant every together: List<Text> { choices.has(switched_on(employers[at..], together)) }
+
+    choices = choices.map(later => [employer] + later) + choices
+  }
 
   choices
 }
