@@ -100,6 +100,10 @@ These fill in what the brief leaves open.
   equal, then more work, then the lower majority, and then the lower head count.
 - An answer, or a search under way, is dropped when the founders, rules, requirements or kept parts
   change, in any tab. "Use these rules" changes only the rules, and offers Undo.
+- The search runs in a worker, so the page stays usable. The slowest that was measured took 4 seconds,
+  and up to 7 in repeated runs, in Chromium on a four-core machine. That was for fourteen near equals,
+  two of them colleagues, and a limit of 8%, which no rules meet. The ticket's searches for fourteen
+  founders take 0.2 seconds or less. No phone was timed.
 
 ## What's proved
 
