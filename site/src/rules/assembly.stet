@@ -2,7 +2,7 @@
 // shows.
 import ./banzhaf
 import ./blocs
-import ./charter { Rules }
+import ./charter { Blend, Rules }
 import ./founders { Founder, Roster }
 import ./game { Game, Voter, Weight, max_voters }
 import ./power { Power }
@@ -63,6 +63,49 @@ pub spec fn is_named_for_members(seat: Seat, roster: [Founder]) -> Bool {
   }
 }
 
+// The vote that an assembly holds, for claims about assemblies that are never convened.
+pub spec fn game_of(roster: Roster, rules: Rules, together: [Text]) -> Game {
+  Game {
+    voters: voters_of(roster, rules.blend, together),
+    weight_needed: rules.majority.weight_needed(weights.of(roster, rules.blend).sum()),
+    heads_needed: min(rules.head_count, roster.size),
+  }
+}
+
+pub spec fn voters_of(roster: Roster, blend: Blend, together: [Text]) -> List<Voter> {
+  claim result.size == blocs.formed(roster, together, roster.size).size
+
+  own = weights.of(roster, blend)
+  groups = blocs.formed(roster, together, roster.size)
+  by_weight(groups, own).map(members => voter_of(members, own))
+}
+
+// Heaviest first, with equals in the order that they came.
+pub spec fn by_weight(groups: [List<Size>], own: [Weight]) -> List<List<Size>> {
+  claim result.size == groups.size and is_permutation(result, groups)
+  claim every at in 1..result.size {
+    weight_among(result[at - 1], own) >= weight_among(result[at], own)
+  }
+
+  last = groups.last() else return []
+  rest = by_weight(groups[..groups.size - 1], own)
+  place =
+    rest.find_where(other => weight_among(other, own) < weight_among(last, own)) else rest.size
+  rest[..place] + [last] + rest[place..]
+}
+
+pub spec fn weight_among(members: [Size], own: [Weight]) -> Int {
+  members.sum(member => Int(own.get(member) else 0))
+}
+
+// The bounds only make this a Voter for any list. `convene` proves that no real one is cut short.
+pub spec fn voter_of(members: [Size], own: [Weight]) -> Voter {
+  Voter {
+    weight: max(0, min(weight_among(members, own), game.max_weight)),
+    heads: min(members.size, max_voters),
+  }
+}
+
 // `together` names the employers whose people vote as one.
 pub fn convene(roster: Roster, rules: Rules, together: [Text]) -> Assembly {
   // The count recurses once for each voter, so it's never more than fifteen calls deep.
@@ -77,6 +120,7 @@ pub fn convene(roster: Roster, rules: Rules, together: [Text]) -> Assembly {
   }
 
   claim result.game.heads_needed == min(rules.head_count, roster.size)
+  claim result.game == game_of(roster, rules, together)
 
   // Everyone has exactly one seat, and a seat has just its members' weight.
   claim every person in 0..roster.size {
@@ -113,6 +157,9 @@ pub fn convene(roster: Roster, rules: Rules, together: [Text]) -> Assembly {
   prove game.voters.map(voter => Int(voter.weight))
     == groups.map(members => blocs.total_of(members, amounts))
   prove total_weight == game.voters.sum(voter => Int(voter.weight))
+  prove game.voters == groups.map(members => voter_of(members, own_weights))
+  prove game == game_of(roster, rules, together)
+  prove every members in groups { blocs.is_one_voter(members, roster, together) }
   seats = seat_all(roster, groups, game, total_weight)
   prove every person in 0..roster.size {
     seats.sum(seat => seat.members.count(member => member == person)) == 1
@@ -130,10 +177,31 @@ pub fn convene(roster: Roster, rules: Rules, together: [Text]) -> Assembly {
 }
 
 pub fn heaviest_first(groups: [List<Size>], own_weights: [Weight]) -> List<List<Size>> {
-  groups.sorted_by(members => -weight_of(members, own_weights))
+  require groups.size <= max_voters
+  require can_be_weighed(groups, own_weights.size)
+  claim never panics
+  claim can_be_weighed(result, own_weights.size)
+  claim result == by_weight(groups, own_weights) and is_permutation(result, groups)
+
+  // A claim can't call `sorted_by`, and a line-up's order has to be provably the assembly's.
+  var sorted = List<List<Size>>()
+  for at, members in groups {
+    invariant sorted == by_weight(groups[..at], own_weights)
+    invariant can_be_weighed(sorted, own_weights.size)
+
+    weight = weight_of(members, own_weights)
+    place = sorted.find_where(other => weight_of(other, own_weights) < weight) else sorted.size
+    sorted.insert(place, members)
+  }
+
+  sorted
 }
 
-pub fn as_voters(groups: [List<Size>], own_weights: [Weight]) -> List<Voter> {
+fn can_be_weighed(groups: [List<Size>], people: Size) -> Bool {
+  groups.all(members => members.size <= max_voters and members.all(member => member < people))
+}
+
+pub inline fn as_voters(groups: [List<Size>], own_weights: [Weight]) -> List<Voter> {
   groups.map(members => Voter { weight: weight_of(members, own_weights), heads: members.size })
 }
 
@@ -141,6 +209,7 @@ fn weight_of(members: [Size], own_weights: [Weight]) -> Int {
   require members.size <= max_voters and every member in members { member < own_weights.size }
   claim never panics
   claim result == blocs.total_of(members, own_weights.map(weight => Int(weight)))
+  claim result == weight_among(members, own_weights)
 
   members.sum(member => own_weights[member])
 }
@@ -205,4 +274,35 @@ proof fn shown_in_order(seats: [Seat], game: Game, total_weight: Int, a: Size, b
       power.all_times_decisive(game),
     )
   }
+}
+
+pub proof fn everyone_can_pass(roster: Roster, rules: Rules, together: [Text]) {
+  claim banzhaf.is_open(game_of(roster, rules, together))
+
+  own = weights.of(roster, rules.blend)
+  groups = blocs.formed(roster, together, roster.size)
+  amounts = own.map(weight => Int(weight))
+  blocs.nobody_is_lost(roster, together, roster.size, amounts)
+  prove every members in groups {
+    weight_among(members, own) == blocs.total_of(members, amounts) >= 0
+  }
+
+  prove groups.sum(members => weight_among(members, own)) == own.sum()
+  prove every members in groups { weight_among(members, own) <= own.sum() }
+  prove groups.sum(members => Int(voter_of(members, own).weight)) == own.sum()
+  prove groups.sum(members => Int(voter_of(members, own).heads)) == roster.size
+  sorting_keeps_totals(groups, own)
+  prove game_of(roster, rules, together).voters
+    == by_weight(groups, own).map(members => voter_of(members, own))
+}
+
+proof fn sorting_keeps_totals(groups: [List<Size>], own: [Weight]) {
+  spec voters = by_weight(groups, own).map(members => voter_of(members, own))
+  claim voters.sum(voter => Int(voter.weight))
+    == groups.sum(members => Int(voter_of(members, own).weight))
+  claim voters.sum(voter => Int(voter.heads))
+    == groups.sum(members => Int(voter_of(members, own).heads))
+
+  permutation_sum(by_weight(groups, own), groups, members => Int(voter_of(members, own).weight))
+  permutation_sum(by_weight(groups, own), groups, members => Int(voter_of(members, own).heads))
 }

@@ -182,3 +182,18 @@ pub proof fn order_is_ignored(backward: Game, game: Game, voter: Size) {
   ways_backward(silenced(game.voters, voter), game.weight_needed, game.heads_needed)
   prove silenced(backward.voters, mirrored) == silenced(game.voters, voter).reversed()
 }
+
+// A proposal fails with nobody in favor, and passes with everyone.
+pub spec fn is_open(game: Game) -> Bool {
+  0 < game.weight_needed <= game.voters.sum(voter => Int(voter.weight))
+    and game.heads_needed <= game.voters.sum(voter => Int(voter.heads))
+}
+
+pub proof fn someone_is_decisive(game: Game) {
+  require is_open(game)
+  claim any voter in 0..game.voters.size { times_decisive(game, voter) > 0 }
+
+  voter = tipping_voter(game.voters, game.voters.size, game.weight_needed, game.heads_needed)
+  tipping_voter_is_missed(game.voters, game.voters.size, game.weight_needed, game.heads_needed)
+  decisive_is_what_is_lost(game, voter)
+}

@@ -154,6 +154,15 @@ pub proof fn adds_up(voters: [List<Size>], amounts: [Int]) {
   }
 }
 
+pub proof fn nobody_is_lost(people: [Founder], together: [Text], count: Int, amounts: [Int]) {
+  require 0 <= count <= people.size <= max_voters, amounts.size == people.size
+  claim formed(people, together, count).sum(members => members.size) == count
+  claim formed(people, together, count).sum(members => total_of(members, amounts))
+    == amounts[..count].sum()
+
+  if count > 0 { nobody_is_lost(people, together, count - 1, amounts) }
+}
+
 test "only the named employers' people are joined" {
   people = ["Acme", "", "Bolt", "acme", "", "Bolt", "Acme"].map(employer => Founder {
     name: "",

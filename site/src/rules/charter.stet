@@ -103,7 +103,23 @@ pub proof fn stricter_is_harder(easier: Majority, harder: Majority, weight: Int,
   claim if reaches(harder, weight, total) { reaches(easier, weight, total) }
 }
 
+// How many steps of the slider it is from over half.
+pub spec fn steps_to(majority: Majority) -> Int {
+  match majority {
+    :more_than_half => 0
+    :two_thirds => 17
+    :at_least(percent) => percent - 50 + Int(percent > 66)
+  }
+}
+
+const is_numbered: Bool = every at, majority in majorities {
+  at == (majority.strictness() - 150) / 3 + Int(majority.strictness() >= 200)
+}
+
 pub fn Majority.position(self) -> Size {
+  claim result == steps_to(self)
+
+  prove is_numbered
   majorities.find(self) else panic("every majority is listed")
 }
 

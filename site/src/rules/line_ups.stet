@@ -5,6 +5,7 @@ import ./blocs { are_joined, formed }
 import ./charter { Blend, Rules }
 import ./founders { Founder, Roster }
 import ./game { Game, Voter, Weight }
+import ./requirements { Requirements, are_met }
 import ./weights
 
 // `together` names the employers that are switched on, and `groups` has each voter's members.
@@ -22,6 +23,8 @@ pub type LineUps { pub readonly roster: Roster, pub readonly all: List<LineUp> }
 
 // Fewer blocs come first, and then the switches' order.
 pub fn LineUps.new(roster: Roster) -> LineUps {
+  claim result.roster == roster
+
   switches = founders.shared_employers(roster)
   settings = choices_from(switches).sorted_by(together => together.size)
   prove every together: List<Text> {
@@ -68,7 +71,18 @@ fn choices_from(employers: [Text]) -> List<List<Text>> {
 // Each line-up's voters under one blend, which any majority and head count can be tried on.
 pub type Weighed { people: Size, total_weight: Weight, voters: List<List<Voter>> }
 
+pub spec fn is_weighing(weighed: Weighed, of: LineUps, blend: Blend) -> Bool {
+  weighed.people == of.roster.size
+    and weighed.total_weight == weights.of(of.roster, blend).sum()
+    and weighed.voters.size == of.all.size
+    and every at, line_up in of.all {
+      weighed.voters[at] == assembly.voters_of(of.roster, blend, line_up.together)
+    }
+}
+
 pub fn LineUps.weigh(self, blend: Blend) -> Weighed {
+  claim is_weighing(result, self, blend)
+
   own_weights = weights.of(@roster, blend)
   Weighed {
     people: @roster.size,
@@ -85,5 +99,32 @@ pub fn Weighed.game(self, line_up: Size, rules: Rules) -> Game {
     voters: @voters[line_up],
     weight_needed: rules.majority.weight_needed(@total_weight),
     heads_needed: rules.heads_needed(@people),
+  }
+}
+
+pub spec fn game_at(of: LineUps, at: Int, rules: Rules) -> Game {
+  require 0 <= at < of.all.size
+
+  assembly.game_of(of.roster, rules, of.all[at].together)
+}
+
+pub proof fn games_are_true(weighed: Weighed, of: LineUps, rules: Rules) {
+  require is_weighing(weighed, of, rules.blend)
+  claim every at in 0..of.all.size { weighed.game(at, rules) == game_at(of, at, rules) }
+}
+
+// Whether the rules meet the requirements for these founders, however the switches are set.
+pub spec fn always_meet(roster: Roster, rules: Rules, required: Requirements) -> Bool {
+  every together: List<Text> { are_met(required, assembly.game_of(roster, rules, together)) }
+}
+
+pub proof fn line_ups_decide(of: LineUps, rules: Rules, required: Requirements) {
+  claim always_meet(of.roster, rules, required)
+    == every at in 0..of.all.size { are_met(required, game_at(of, at, rules)) }
+
+  prove every together: List<Text> {
+    any at in 0..of.all.size {
+      game_at(of, at, rules) == assembly.game_of(of.roster, rules, together)
+    }
   }
 }

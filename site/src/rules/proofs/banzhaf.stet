@@ -189,3 +189,64 @@ proof fn split_on_first(voters: [Voter], size: Int, weight: Int, heads: Int) {
     split_on_first(voters, size - 1, weight - last.weight, heads - last.heads)
   }
 }
+
+// As the voters come round one by one, from the last to the first, this one settles the result.
+spec fn tipping_voter(voters: [Voter], size: Int, weight: Int, heads: Int) -> Int {
+  decreases size
+
+  if size <= 0 or size > voters.size { return 0 }
+  last = voters[size - 1]
+  if weight <= last.weight and heads <= last.heads { return size - 1 }
+  tipping_voter(voters, size - 1, weight - last.weight, heads - last.heads)
+}
+
+proof fn tipping_voter_is_missed(voters: [Voter], size: Int, weight: Int, heads: Int) {
+  require 0 <= size <= voters.size, weight > 0 or heads > 0
+  require weight <= voters[..size].sum(voter => Int(voter.weight))
+  require heads <= voters[..size].sum(voter => Int(voter.heads))
+
+  spec found = tipping_voter(voters, size, weight, heads)
+  claim 0 <= found < size
+    and ways(silenced(voters, found), size, weight, heads) < ways(voters, size, weight, heads)
+
+  last = voters[size - 1]
+  what_silence_costs(voters, size - 1, weight, heads)
+  if weight <= last.weight and heads <= last.heads {
+    needing_anything_is_harder(
+      voters,
+      size - 1,
+      weight,
+      heads,
+      weight - last.weight,
+      heads - last.heads,
+    )
+  } else {
+    tipping_voter_is_missed(voters, size - 1, weight - last.weight, heads - last.heads)
+  }
+}
+
+proof fn needing_anything_is_harder(
+  voters: [Voter],
+  size: Int,
+  weight: Int,
+  heads: Int,
+  no_weight: Int,
+  no_heads: Int,
+) {
+  require 0 <= size <= voters.size, weight > 0 or heads > 0
+  require no_weight <= min(weight, 0), no_heads <= min(heads, 0)
+  claim ways(voters, size, weight, heads) < ways(voters, size, no_weight, no_heads)
+
+  if size > 0 {
+    last = voters[size - 1]
+    needing_anything_is_harder(voters, size - 1, weight, heads, no_weight, no_heads)
+    needing_less_is_easier(
+      voters,
+      size - 1,
+      no_weight - last.weight,
+      no_heads - last.heads,
+      weight - last.weight,
+      heads - last.heads,
+    )
+  }
+}
