@@ -153,6 +153,20 @@ What founders choose their rules from:
 - **Rounding never puts a trial vote's weight on the wrong side of the line.** A weight that rounds to
   the line's figure is exactly on it, or is found to be just under or just over (near_miss.stet).
 
+Requirements and the search, which are rules 7 and 8:
+
+- **A verdict says "meets" just when no setting of the switches breaks a requirement.** It counts the
+  line-ups that fail, and has one line for each requirement that's ever broken, about the first
+  line-up in the list that breaks it. The voters who are found at fault there are just those who
+  break it (verdict.stet).
+- **Every setting of the switches is one of the line-ups,** whose vote is the one that the main picture
+  would show (line_ups.stet, assembly.stet).
+- **Each requirement is judged over all coalitions,** and the limit on the exact counts
+  (requirements.stet).
+- **The search's answer meets the requirements however the switches are set,** and is among the rules
+  that it's to try. No others of those meet them and are nearer, or win the tie. It finds none only if
+  there are none (search.stet).
+
 Saved work:
 
 - **Opening a link loses no charter.** Your own are unchanged, each shared one is there with its
@@ -186,6 +200,10 @@ these is refused.
   words. Page tests read it back for four people whose coalitions were counted by hand.
 - That the slider gives the head count, and that a note says when rounding hides a difference.
 - That plans and links from earlier versions still open.
+- That each line-up is listed just once, and the order of the line-ups, a verdict's lines and its names.
+- That a verdict and a search come to an end, and that an answer or a search is dropped after a change.
+- The requirements' checkboxes, the limit's field, "Show me" and "Use these rules". The message for a
+  worker that can't be loaded was only tried by hand.
 - The weights in the table of founders, and the map of coalitions.
 - That the advice and the chart's notes join neighboring majorities into one range.
 - That numbering a shared charter comes to an end, that it never gives two charters one name, and
@@ -196,16 +214,16 @@ these is refused.
 
 rules/model.tests is a plain model that shares no arithmetic with the code. Generated groups of one
 to fourteen people are compared with it, with several blocs, head counts and amounts at the limits.
-So are the page's main picture, names, table and map for fourteen people, and its whole chart, which
-checks the JavaScript too. The counts also match the known ones for the Common Market of 1958 and
-Nassau County.
+So are the page's main picture, names, table, map and verdict for fourteen people, and its whole chart,
+which checks the JavaScript too. Searches are compared with it for up to five people. The counts also
+match the known ones for the Common Market of 1958 and Nassau County.
 
 ## The code
 
 In site/src/, rules/ has the arithmetic and its proofs, drawing/ has the pictures' geometry, and
 views/ has the markup. state.stet keeps the plan.
 
-It uses Stet's look, data table, dialogs, toasts, tooltips, combobox and icons. It leaves out
+It uses Stet's look, data table, dialogs, toasts, tooltips, combobox, icons and worker. It leaves out
 extra/undo, since one step in a toast is all that it offers, and the data table's grid, since a
 founder's name has to be checked against the others before it's kept. It has no tabs, so that a
 reader meets each part in turn.
