@@ -40,6 +40,11 @@ body { background: var(--paper); }
 .choices { --gap: 0.4rem; }
 .choices [aria-pressed=true] { border-color: var(--tone); background: color-mix(in oklab, var(--tone) 18%, var(--sheet)); }
 
+/* A press that leaves the limit's field can change the verdict's height, and so move what was pressed.
+   It reaches further while it's held, so that the press still lands. */
+:is(#search .row > *, .breach button):active { position: relative; }
+:is(#search .row > *, .breach button):active::after { content: ""; position: absolute; inset: -8rem 0; }
+
 .mark {
   padding: 0 0.45rem;
   border: 1px dashed currentColor;

@@ -43,6 +43,13 @@ view Checklist() {
     }
   }
 
+  // A link, Undo or another tab can set the limit too.
+  task forget_refusal {
+    restart on @limit
+
+    @is_refused = false
+  }
+
   <fieldset>
     <legend>"Your requirements"</legend>
     <label><Tick requirement={:no_veto}/>"Nobody can block alone"</label>

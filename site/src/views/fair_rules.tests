@@ -27,7 +27,7 @@ test "a limit that isn't a whole number from 1 to 99 is refused, and the last go
   }
 
   expect ticked(open_tab("/")) == (true, true, true, "{good}")
-  enter_limit(tab, " 30 ")
+  enter_limit(if each(false, true) { tab } else { open_tab("/") }, " 30 ")
   expect ticked(tab).3 == "30" and not tab.is_visible("Enter a whole number, from 1 to 99.")
 }
 

@@ -11,5 +11,5 @@ p { margin: 0; }
 
 @media (max-width: 34rem) {
   .row { display: grid; gap: 0.15rem; }
-  .row button { margin-bottom: 0.5rem; }
+  .row button { margin-top: 0.5rem; }
 }

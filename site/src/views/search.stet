@@ -37,12 +37,12 @@ pub view Search() {
 
   <div id="search" tabindex="-1">
     <div class="row">
-      <button class="primary" disabled={state.required.is_empty()} on.click={find()}>
-        <Icon name={icons.search}/>"Find the nearest rules"
-      </button>
       <label><input type="checkbox" checked={edit @kept.blend}/>"Keep the blend"</label>
       <label><input type="checkbox" checked={edit @kept.majority}/>"Keep the majority"</label>
       <label><input type="checkbox" checked={edit @kept.head_count}/>"Keep the head count"</label>
+      <button class="primary" disabled={state.required.is_empty()} on.click={find()}>
+        <Icon name={icons.search}/>"Find the nearest rules"
+      </button>
     </div>
     <div class="answer" role="status">
       match @progress {

@@ -1,8 +1,8 @@
 import json
 import test_tabs { BrowserTab, css, open_tab, wait }
 import ../helpers {
-  by_money, enter_limit, open_with, paste_list, readings, require_limit, save_as, seven_pairs,
-  two_blocs, verdict_lines,
+  by_money, enter_limit, limit_field, open_with, paste_list, readings, require_limit, save_as,
+  seven_pairs, two_blocs, verdict_lines,
 }
 import ../rules/plan { Plan }
 
@@ -107,7 +107,7 @@ fn start_search(is_finished: Bool) -> BrowserTab {
 
 test "an answer or a search is dropped when this tab or another changes what was asked" {
   set_time_limit(120s)
-  other = open_tab("/")
+  other = open_with(by_money(two_blocs))
   tab = start_search(is_finished: each(false, true))
   changer = if each(false, true) { other } else { tab }
   match each(0..4) {
@@ -156,4 +156,32 @@ test "the page searches for fourteen founders" {
   paste_list(tab, seven_pairs(has_employers: false))
   require_limit(tab, 7)
   expect run_search(tab)[0] == none_found
+}
+
+test "a limit that's still being typed is used by a press on the search, though the verdict grows" {
+  set_time_limit(120s)
+  tab = open_tab("/")
+  tab.resize(each(390, 1280), 1200)
+  tab.click("Nobody has over 50% of the power")
+  tab.type(limit_field, "35")
+  tab.point_at(find, 20.0, 4.0)
+  tab.pointer_down()
+  wait(100ms)
+  tab.pointer_up()
+  wait(1s)
+  expect answer(tab) == [
+    "Weight is 20% equal, 10% work and 70% money. Passing takes at least 55% of it, and at least 8 people.",
+  ]
+}
+
+test "verdicts and an answer fit a phone, even with the longest names" {
+  set_time_limit(120s)
+  tab = open_tab("/")
+  long = "W".repeat(22)
+  paste_list(tab, seven_pairs().replace("P", long).replace("E", long))
+  require_limit(tab, 20)
+  tab.resize(360, 740)
+  expect run_search(tab).size == 1 and verdict_lines(tab).size == 2
+  expect not tab.overflows_horizontally(css("html"))
+  expect not tab.overflows_horizontally(css("#fair-rules"))
 }
