@@ -302,7 +302,4 @@ proof fn sorting_keeps_totals(groups: [List<Size>], own: [Weight]) {
     == groups.sum(members => Int(voter_of(members, own).weight))
   claim voters.sum(voter => Int(voter.heads))
     == groups.sum(members => Int(voter_of(members, own).heads))
-
-  permutation_sum(by_weight(groups, own), groups, members => Int(voter_of(members, own).weight))
-  permutation_sum(by_weight(groups, own), groups, members => Int(voter_of(members, own).heads))
 }

@@ -141,12 +141,8 @@ pub fn shared_employers(people: [Founder]) -> List<Text> {
 
   all = employers(people)
   shared = all.filter(employer => staff_size(people, employer) > 1)
-  prove every employer in all {
-    if has_colleagues(people, employer) { shared.has(employer) }
-  }
 
   prove covers_colleagues(all, people)
-  proof still_covers(all, shared, people)
   shared
 }
 
@@ -162,13 +158,4 @@ pub spec fn covers_colleagues(names: [Text], people: [Founder]) -> Bool {
       }
     }
   }
-}
-
-proof fn still_covers(all: [Text], shared: [Text], people: [Founder]) {
-  require covers_colleagues(all, people)
-  require every employer in all {
-    if has_colleagues(people, employer) { shared.has(employer) }
-  }
-
-  claim covers_colleagues(shared, people)
 }

@@ -32,10 +32,7 @@ pub fn LineUps.new(roster: Roster) -> LineUps {
       formed(roster, setting, roster.size) == formed(roster, together, roster.size)
     }
   } by {
-    prove settings.has(switched_on(switches, together))
     same_joins(roster, switches, together)
-    prove roster.size <= 14
-    prove blocs.join_alike(roster, together, switched_on(switches, together))
     blocs.only_joins_matter(roster, together, switched_on(switches, together), roster.size)
   }
 
@@ -121,10 +118,4 @@ pub spec fn always_meet(roster: Roster, rules: Rules, required: Requirements) ->
 pub proof fn line_ups_decide(of: LineUps, rules: Rules, required: Requirements) {
   claim always_meet(of.roster, rules, required)
     == every at in 0..of.all.size { are_met(required, game_at(of, at, rules)) }
-
-  prove every together: List<Text> {
-    any at in 0..of.all.size {
-      game_at(of, at, rules) == assembly.game_of(of.roster, rules, together)
-    }
-  }
 }

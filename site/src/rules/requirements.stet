@@ -1,7 +1,7 @@
 // What the founders require of their rules.
 import json { Json }
 import ./banzhaf { coalitions, times_decisive }
-import ./game { Game, is_decisive, wins }
+import ./game { Game, is_decisive, max_voters, wins }
 import ./power { Power, all_times_decisive }
 
 // They're in the order that the page lists them.
@@ -89,8 +89,7 @@ pub proof fn forbids_what_breaks(
 
   prove powers.map(own => own.decisive)
     == range_list(0, powers.size).map(voter => times_decisive(game, voter))
-  prove all_decisive == all_times_decisive(game)
-  prove 0 <= all_decisive <= 14 * 16384
+  prove 0 <= all_decisive <= max_voters * (1 << max_voters)
 }
 
 // The voters come heaviest first, as in an assembly.

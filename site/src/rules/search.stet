@@ -81,8 +81,6 @@ pub fn nearest(asked: Question) -> Rules? {
   // slowest.
   for line_up in line_ups.all {
     if asked.required.is_out_of_reach(line_up.groups.size) {
-      prove line_up.groups.size
-        == blocs.formed(asked.roster, line_up.together, asked.roster.size).size
       prove every rules: Rules { not always_meet(asked.roster, rules, asked.required) } by {
         too_few_voters(asked.roster, rules, asked.required, line_up.together, line_up.groups.size)
       }
@@ -99,15 +97,12 @@ pub fn nearest(asked: Question) -> Rules? {
   blends = asked.blends()
   for b, blend in blends {
     invariant lists_all(order, line_ups.all.size)
-    invariant if best is some(found) { would_do(asked, found) }
     invariant every rules: Rules {
       if blends[..b].has(rules.blend) { is_no_further(best, asked, rules) }
     }
 
     weighed = line_ups.weigh(blend)
     for m, majority in all_majorities {
-      invariant lists_all(order, line_ups.all.size)
-      invariant if best is some(found) { would_do(asked, found) }
       invariant every rules: Rules {
         is_done = rules.blend == blend and all_majorities[..m].has(rules.majority)
         if is_done or blends[..b].has(rules.blend) { is_no_further(best, asked, rules) }
@@ -115,7 +110,6 @@ pub fn nearest(asked: Question) -> Rules? {
 
       spec earlier = best
       for h, head_count in head_counts {
-        invariant lists_all(order, line_ups.all.size)
         invariant if best is some(found) { would_do(asked, found) }
         invariant every rules: Rules {
           is_done = rules.blend == blend
@@ -143,12 +137,6 @@ fn is_nearer(tried: Rules, best: Rules?, asked: Question) -> Bool {
   }
 
   found = best else return true
-  prove every rules: Rules {
-    if is_as_near(tried, found, asked.present) and is_as_near(found, rules, asked.present) {
-      is_as_near(tried, rules, asked.present)
-    }
-  }
-
   outranks(tried, found, asked.present)
 }
 
@@ -186,11 +174,6 @@ fn Question.blends(self) -> List<Blend> {
 
   // These count in steps of 5%.
   for equal in 0..21 {
-    invariant every blend: Blend {
-      blends.has(blend)
-        == (blend == @present.blend or (tries_blend(self, blend) and blend.equal < 5 * equal))
-    }
-
     for work in 0..21 - equal {
       invariant every blend: Blend {
         is_done = blend.equal < 5 * equal or (blend.equal == 5 * equal and blend.work < 5 * work)
@@ -207,10 +190,6 @@ fn Question.blends(self) -> List<Blend> {
 fn Question.majorities(self) -> List<Majority> {
   claim every majority: Majority { result.has(majority) == tries_majority(self, majority) }
 
-  prove every majority: Majority { majorities.has(majority) } by {
-    charter.all_are_listed_in_order(majority)
-  }
-
   if @kept.majority { return [@present.majority] }
   majorities.sorted_by(majority => steps_between(majority, @present.majority))
 }
@@ -220,13 +199,7 @@ fn Question.head_counts(self) -> List<Heads> {
 
   var counts: List<Heads> = [@present.head_count]
   if @kept.head_count { return counts }
-  for count in 0..@roster.size + 1 {
-    invariant every other: Heads {
-      counts.has(other) == (other == @present.head_count or other < count)
-    }
-
-    counts.push(count)
-  }
+  for count in 0..@roster.size + 1 { counts.push(count) }
 
   counts.sorted_by(count => (Int(count) - @present.head_count).abs())
 }
@@ -244,10 +217,10 @@ fn meets_in_all(
   claim result == always_meet(line_ups.roster, rules, required)
   claim lists_all(order, line_ups.all.size)
 
+  // What's counted is each line-up's true vote, and the line-ups stand for every setting.
   proof games_are_true(weighed, line_ups, rules)
   proof line_ups_decide(line_ups, rules, required)
   for place in 0..line_ups.all.size {
-    invariant order == old order
     invariant every done in order[..place] { are_met(required, game_at(line_ups, done, rules)) }
 
     if not required.broken_in(weighed.game(order[place], rules)).is_empty() {

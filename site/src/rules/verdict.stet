@@ -53,6 +53,8 @@ pub fn judge(line_ups: LineUps, rules: Rules, required: Requirements) -> Verdict
   claim every breach in result.breaches { is_first(breach, line_ups, rules, required) }
 
   weighed = line_ups.weigh(rules.blend)
+
+  // What's counted is each line-up's true vote, and the line-ups stand for every setting.
   proof games_are_true(weighed, line_ups, rules)
   proof line_ups_decide(line_ups, rules, required)
   broken = List.filled_by(line_ups.all.size, at => required.broken_in(weighed.game(at, rules)))
@@ -62,7 +64,6 @@ pub fn judge(line_ups: LineUps, rules: Rules, required: Requirements) -> Verdict
 
   var breaches = List<Breach>()
   for at, requirement in Requirement.all {
-    invariant every breach in breaches { is_first(breach, line_ups, rules, required) }
     invariant every other: Requirement {
       breaches.count(breach => breach.requirement == other)
         == Int(Int(other) < at and is_ever_broken(other, line_ups, rules, required))

@@ -126,7 +126,6 @@ proof fn what_silence_costs(voters: [Voter], size: Int, weight: Int, heads: Int)
     certain_results(voters, size, weight, heads)
     certain_results(others, size, weight, heads)
     ways_counts_coalitions(others, size, weight, heads)
-    split_on_voter(voters, size, voter, weight, heads)
     needing_less_is_easier(others, size, weight - own.weight, heads - own.heads, weight, heads)
   }
 }

@@ -22,15 +22,10 @@ proof fn too_few_voters(
   }
 
   prove counts.sum() == power.all_times_decisive(vote)
-  prove counts.sum() > 0
   if are_met(required, vote) {
     prove not requirements.is_broken(required, :power_limit, vote)
-    prove every voter, count in counts { 100 * count <= required.limit * counts.sum() } by {
-      prove not requirements.breaks(required, :power_limit, vote, voter)
-    }
 
     all_are_under(counts, required.limit * counts.sum())
-    shares_fall_short(required.limit, counts.size, counts.sum())
   }
 }
 
@@ -39,9 +34,4 @@ proof fn all_are_under(counts: [Int], most: Int) {
   claim 100 * counts.sum() <= counts.size * most
 
   if counts.size > 0 { all_are_under(counts[..counts.size - 1], most) }
-}
-
-proof fn shares_fall_short(limit: Int, voters: Int, total: Int) {
-  require limit * voters < 100, total > 0
-  claim voters * (limit * total) < 100 * total
 }
