@@ -100,10 +100,10 @@ These fill in what the brief leaves open.
   equal, then more work, then the lower majority, and then the lower head count.
 - An answer, or a search under way, is dropped when the founders, rules, requirements or kept parts
   change, in any tab. "Use these rules" changes only the rules, and offers Undo.
-- The search runs in a worker, so the page stays usable. The slowest that was measured took 4 seconds,
-  and up to 7 in repeated runs, in Chromium on a four-core machine. That was for fourteen near equals,
-  two of them colleagues, and a limit of 8%, which no rules meet. The ticket's searches for fourteen
-  founders take 0.2 seconds or less. No phone was timed.
+- The search runs in a worker, so the page stays usable. The slowest that was measured took 5.6 seconds,
+  in Chromium on a four-core machine, and from 4 to 7 in earlier builds. That was for fourteen founders
+  with mostly near-equal amounts, two of them colleagues, and a limit of 8%, which no rules meet. The
+  ticket's searches for fourteen founders take 0.2 seconds or less. No phone was timed.
 
 ## What's proved
 
@@ -155,10 +155,10 @@ What founders choose their rules from:
 
 Requirements and the search, which are rules 7 and 8:
 
-- **A verdict says "meets" just when no setting of the switches breaks a requirement.** It counts the
-  line-ups that fail, and has one line for each requirement that's ever broken, about the first
-  line-up in the list that breaks it. The voters who are found at fault there are just those who
-  break it (verdict.stet).
+- **A verdict finds no failing line-up just when no setting of the switches breaks a requirement.** It
+  counts the line-ups that fail, and has one line for each requirement that's ever broken, about the
+  first line-up in the list that breaks it. The voters who are found at fault there are just those who
+  break it (verdict.stet). Putting that into words is only tested.
 - **Every setting of the switches is one of the line-ups,** whose vote is the one that the main picture
   would show (line_ups.stet, assembly.stet).
 - **Each requirement is judged over all coalitions,** and the limit on the exact counts
