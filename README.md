@@ -15,6 +15,7 @@ It's written in Stet, whose pages are experimental. It has only been tried in Ch
 
 - **Set the rules.** Blend equal votes, work and money with the triangle or the sliders, and choose
   a majority and any head count. Ribbons show each weight turning into power.
+- **Use whole votes,** to give each founder a number that can be counted by hand in a meeting.
 - **Try a vote,** by hand or from a map of every coalition, to see who is decisive in it.
 - **See every majority at once,** and which ones avoid both a veto and a wasted vote.
 - **Find fair rules.** Tick what you require, see whether your rules meet it whoever teams up, and
@@ -36,6 +37,9 @@ It's written in Stet, whose pages are experimental. It has only been tried in Ch
    the switches are set.
 8. The search misses nothing: no rules that it's to try are nearer and meet the requirements, and it
    reports none only when there are none.
+9. Founders with the same hours and dollars get the same whole votes, and the total that's shown is the
+   sum of the table's column.
+10. Rules without whole votes give every answer that they gave before there were whole votes.
 
 These fill in what the brief leaves open.
 
@@ -79,6 +83,23 @@ These fill in what the brief leaves open.
 - A browser that's killed may lose its last saves: seconds' worth when tried, and up to a minute by
   Stet's guide.
 
+### Whole votes
+
+- "Use whole votes" is part of the rules, so it's saved, a charter keeps it, and it travels in links.
+  It's off in the example, and in older plans and links. Only the checkbox, using a charter, opening a
+  link, Undo and "Start over" change it. Like a slider, it offers no Undo of its own.
+- A founder's votes are their exact percentage under the blend, rounded to the nearest whole number,
+  with a half rounded up. That may be 0, and they needn't total 100. A bloc casts its members' votes.
+- **The votes are then the weights,** since they're what a meeting would count. Power, the names, the
+  map, the chart, charters, verdicts and the search all go by them. A weight that's shown as a
+  percentage is a share of all the votes, so 39 of 99 is 39.4%. The blend's own percentages could show
+  a bloc as heavier than a voter who has more votes and more power, which would break rule 5.
+- The table has a "Votes" column, with each founder's own votes, in a bloc or not.
+- The rules' sentence is followed by another, such as "In whole votes, the majority is 67 of 100."
+  That's the fewest votes that reach the majority, out of everyone's, for those rules and today's
+  founders. A head count still applies as well.
+- "Try a vote" gives votes in place of percentages, for each voter and in the tally.
+
 ### Requirements, verdicts and the search
 
 - There are three requirements: nobody can block alone, every vote matters, and nobody has over N% of
@@ -94,7 +115,7 @@ These fill in what the brief leaves open.
   The line names every voter at fault, in the main picture's order.
 - The search tries the present blend and every blend in multiples of 5%, every majority, and the
   present head count and every one from none to everyone. A part that's kept stays as it is. Which
-  parts are kept isn't saved.
+  parts are kept isn't saved. It tries them all in whole votes if the box is ticked, and none if not.
 - Nearest means the least change in the blend, adding up its three differences, then the fewest steps
   of the majority's slider, and then the least change in the head count's number. Ties go to more
   equal, then more work, then the lower majority, and then the lower head count.
