@@ -1,8 +1,42 @@
 // Turns a blend into voting weights. They're whole numbers over a common denominator, so nothing is
-// rounded, and a coalition that's exactly on the threshold is judged rightly.
+// rounded unless the rules ask for whole votes, and a coalition that's exactly on the threshold is
+// judged rightly.
 import ./charter { Blend }
 import ./founders { Founder, max_dollars, max_hours }
 import ./game { Weight, max_voters, max_weight }
+
+// What each founder brings to a vote. Everything that's counted or shown starts from this.
+pub fn held(people: [Founder], blend: Blend, whole_votes: Bool) -> List<Weight> {
+  require 1 <= people.size <= max_voters
+  claim never panics
+  claim result.size == people.size
+  spec exact = of(people, blend)
+  claim whole_votes or result == exact
+  claim if whole_votes {
+    every at, votes in result { is_nearest_percent(votes, exact[at], exact.sum()) }
+  }
+
+  // Rounding never leaves the whole group without a vote.
+  claim 0 < result.sum() <= max_weight
+
+  // Nor does it put anyone behind someone who has done no more and given no more, so equals get the
+  // same.
+  claim every a, first in people {
+    every b, second in people {
+      if first.hours >= second.hours and first.dollars >= second.dollars { result[a] >= result[b] }
+    }
+  }
+
+  weights = of(people, blend)
+  if not whole_votes { return weights }
+  total = weights.sum()
+  weights.map(weight => (200 * weight + total) / (2 * total))
+}
+
+// The exact percentage is from half a vote under `votes`, up to but not including half a vote over.
+pub spec fn is_nearest_percent(votes: Int, weight: Int, total: Int) -> Bool {
+  (2 * votes - 1) * total <= 200 * weight < (2 * votes + 1) * total
+}
 
 pub fn of(people: [Founder], blend: Blend) -> List<Weight> {
   require 1 <= people.size <= max_voters

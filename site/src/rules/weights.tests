@@ -22,3 +22,29 @@ test "the largest contributions that can be entered fit" {
   expect shares(List.filled(14, (Hours(max_hours), Dollars(max_dollars))), mixed)
     == List.filled(14, "7.1%")
 }
+
+fn votes_by_money(gifts: [Dollars]) -> List<Weight> {
+  people = gifts.map(dollars => Founder { name: "", hours: 0, dollars })
+  held(people, Blend { equal: 0, work: 0, money: 100 }, whole_votes: true)
+}
+
+test "whole votes are rounded one by one, and needn't total 100" {
+  expect votes_by_money([400, 300, 200, 100]) == [40, 30, 20, 10]
+  expect votes_by_money([0, 0, 0]) == [33, 33, 33]
+  expect votes_by_money([392, 344, 250, 10, 4]) == [39, 34, 25, 1, 0]
+  expect votes_by_money([7]) == [100]
+}
+
+test "half a vote is rounded up, and anything less is rounded down" {
+  expect votes_by_money(List.filled(8, Dollars(0))) == List.filled(8, Weight(13))
+  expect votes_by_money([5000, 995_000]) == [1, 100]
+
+  // The first of these is shown as 0.5%.
+  expect votes_by_money([5000, 995_001]) == [0, 100]
+}
+
+test "whole votes are rounded once, after the blend's parts are added up" {
+  // The first has 10% + 12.5% + 7.5%, which would come to 31 if each part were rounded.
+  people = [(1, 1), (3, 3)].map(((hours, dollars)) => Founder { name: "", hours, dollars })
+  expect held(people, mixed, whole_votes: true) == [30, 70]
+}
