@@ -123,13 +123,13 @@ fn standings(group: Group) -> List<Standing> {
 }
 
 test "every figure matches the independent model, in groups of every size" (seed: u64) {
-  group = model.draw_group(seed, 1 + Int(seed % 13))
+  group = model.draw_group(seed, 1 + Int(seed % 13)).with_whole_votes(each(false, true))
   expect standings(group) == group.standings()
 }
 
 test "every figure matches the independent model, for fourteen people" (seed: u64) {
   set_time_limit(120s)
-  group = model.draw_group(seed, 14)
+  group = model.draw_group(seed, 14).with_whole_votes(each(false, true))
   expect standings(group) == group.standings()
 }
 
@@ -139,9 +139,21 @@ test "fourteen people at the limits match the independent model" {
     each(Majority.more_than_half, :two_thirds, :at_least(100)),
     each(0, 8, 14),
     blocs: each(0..=2),
-  )
+  ).with_whole_votes(each(false, true))
 
   expect standings(group) == group.standings()
+}
+
+test "in whole votes, a bloc casts its members' votes and not its own rounded percentage" {
+  // Acme's 49.8% would round to 50 votes, but its people have 17 each, which is over half of 101.
+  people = [("Ann", "Acme", 166), ("Bob", "Acme", 166), ("Cal", "Acme", 166), ("Dot", "", 502)].map(
+    ((name, employer, dollars)) => Founder { name, employer, hours: 0, dollars }
+  )
+  rules = Rules { blend: by_money, majority: :more_than_half, head_count: 0, whole_votes: true }
+  of = convene(people, rules, ["Acme"])
+  expect of.game.voters.map(voter => voter.weight) == [51, 50] and of.game.weight_needed == 51
+  expect of.seats.map(seat => (seat.name, seat.power.passes_alone))
+    == [("Acme bloc", true), ("Dot", false)]
 }
 
 test "one dollar in fourteen million settles a tie" {

@@ -146,7 +146,13 @@ pub fn Majority.weight_needed(self, total: Weight) -> Weight {
 }
 
 // `head_count` is how many people have to be in favor, or 0 if there's no such requirement.
-pub data Rules { blend: Blend, majority: Majority, head_count: Heads }
+pub data Rules {
+  blend: Blend,
+  majority: Majority,
+  head_count: Heads,
+  // Older plans and links don't have this.
+  whole_votes: Bool = false,
+}
 
 // A head count that was set for a larger group asks for everyone.
 pub fn Rules.heads_needed(self, people: Size) -> Heads { min(@head_count, people) }

@@ -65,22 +65,23 @@ fn choices_from(employers: [Text]) -> List<List<Text>> {
   choices
 }
 
-// Each line-up's voters under one blend, which any majority and head count can be tried on.
+// Each line-up's voters under one blend, in whole votes or not, which any majority and head count
+// can be tried on.
 pub type Weighed { people: Size, total_weight: Weight, voters: List<List<Voter>> }
 
-pub spec fn is_weighing(weighed: Weighed, of: LineUps, blend: Blend) -> Bool {
+pub spec fn is_weighing(weighed: Weighed, of: LineUps, blend: Blend, whole_votes: Bool) -> Bool {
   weighed.people == of.roster.size
-    and weighed.total_weight == weights.of(of.roster, blend).sum()
+    and weighed.total_weight == weights.held(of.roster, blend, whole_votes).sum()
     and weighed.voters.size == of.all.size
     and every at, line_up in of.all {
-      weighed.voters[at] == assembly.voters_of(of.roster, blend, line_up.together)
+      weighed.voters[at] == assembly.voters_of(of.roster, blend, whole_votes, line_up.together)
     }
 }
 
-pub fn LineUps.weigh(self, blend: Blend) -> Weighed {
-  claim is_weighing(result, self, blend)
+pub fn LineUps.weigh(self, blend: Blend, whole_votes: Bool) -> Weighed {
+  claim is_weighing(result, self, blend, whole_votes)
 
-  own_weights = weights.of(@roster, blend)
+  own_weights = weights.held(@roster, blend, whole_votes)
   Weighed {
     people: @roster.size,
     total_weight: own_weights.sum(),
@@ -90,7 +91,7 @@ pub fn LineUps.weigh(self, blend: Blend) -> Weighed {
   }
 }
 
-// The rules have to have the blend that was weighed.
+// The rules have to have the blend and the kind of votes that were weighed.
 pub fn Weighed.game(self, line_up: Size, rules: Rules) -> Game {
   Game {
     voters: @voters[line_up],
@@ -106,7 +107,7 @@ pub spec fn game_at(of: LineUps, at: Int, rules: Rules) -> Game {
 }
 
 pub proof fn games_are_true(weighed: Weighed, of: LineUps, rules: Rules) {
-  require is_weighing(weighed, of, rules.blend)
+  require is_weighing(weighed, of, rules.blend, rules.whole_votes)
   claim every at in 0..of.all.size { weighed.game(at, rules) == game_at(of, at, rules) }
 }
 

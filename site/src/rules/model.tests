@@ -140,7 +140,7 @@ pub fn Group.nearest(self, required: Requirements, kept: Kept) -> Rules? {
           more_heads = head_count - @rules.head_count
           if more_heads != 0 and (kept.head_count or head_count > @people.size) { continue }
           distance = (change, (Int(step) - start).abs(), more_heads.abs())
-          tried.push((distance, Rules { blend, majority, head_count }))
+          tried.push((distance, Rules { ..@rules, blend, majority, head_count }))
         }
       }
     }
@@ -198,9 +198,23 @@ fn Group.passes(self, in_favor: [Size]) -> Bool {
   has_weight and (in_favor.size >= @rules.head_count or in_favor.size == @people.size)
 }
 
-// These people's share of the weight, as a fraction. The blend's three parts are added up by the
-// schoolbook rule.
+// These people's share of the weight, as a fraction.
 fn Group.weight(self, members: [Size]) -> (i128, i128) {
+  if not @rules.whole_votes { return @exact_weight(members) }
+  votes = @votes()
+  (members.sum(at => votes[at]), votes.sum())
+}
+
+// Each person's whole percentage, and one more if what's left over is half or more.
+pub fn Group.votes(self) -> List<Int> {
+  List.filled_by(@people.size, at => {
+    (own, all) = @exact_weight([at])
+    Int(100 * own / all) + Int(2 * (100 * own % all) >= all)
+  })
+}
+
+// The blend's three parts are added up by the schoolbook rule.
+fn Group.exact_weight(self, members: [Size]) -> (i128, i128) {
   parts = [
     (@rules.blend.equal, @share_of(members, _ => 1)),
     (@rules.blend.work, @share_of(members, person => person.hours)),
@@ -237,6 +251,10 @@ pub fn percent_text(part: i128, all: i128) -> Text {
   if tenths == 0 { return "<0.1%" }
   if tenths == 1000 { return ">99.9%" }
   "{tenths / 10}.{tenths % 10}%"
+}
+
+pub fn Group.with_whole_votes(self, whole_votes: Bool) -> Group {
+  Group { ..self, rules: Rules { ..@rules, whole_votes } }
 }
 
 const employers: List<Text> = ["", "independent", "Acme", "ACME", "Bolt", "bolt", "Cove"]

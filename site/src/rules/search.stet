@@ -32,9 +32,11 @@ pub spec fn tries_head_count(asked: Question, count: Heads) -> Bool {
   count == asked.present.head_count or (not asked.kept.head_count and count <= asked.roster.size)
 }
 
-// The rules are among those to try, and meet the requirements however the switches are set.
+// The rules are among those to try, and meet the requirements however the switches are set. Whether
+// to use whole votes is never the search's choice.
 pub spec fn would_do(asked: Question, rules: Rules) -> Bool {
-  tries_blend(asked, rules.blend)
+  rules.whole_votes == asked.present.whole_votes
+    and tries_blend(asked, rules.blend)
     and tries_majority(asked, rules.majority)
     and tries_head_count(asked, rules.head_count)
     and always_meet(asked.roster, rules, asked.required)
@@ -101,7 +103,7 @@ pub fn nearest(asked: Question) -> Rules? {
       if blends[..b].has(rules.blend) { is_no_further(best, asked, rules) }
     }
 
-    weighed = line_ups.weigh(blend)
+    weighed = line_ups.weigh(blend, asked.present.whole_votes)
     for m, majority in all_majorities {
       invariant every rules: Rules {
         is_done = rules.blend == blend and all_majorities[..m].has(rules.majority)
@@ -118,7 +120,7 @@ pub fn nearest(asked: Question) -> Rules? {
           if is_done or is_no_further(earlier, asked, rules) { is_no_further(best, asked, rules) }
         }
 
-        tried = Rules { blend, majority, head_count }
+        tried = Rules { ..asked.present, blend, majority, head_count }
         if is_nearer(tried, best, asked)
             and meets_in_all(line_ups, weighed, tried, asked.required, edit order) {
           best = tried
@@ -213,7 +215,8 @@ fn meets_in_all(
   required: Requirements,
   edit order: List<Size>,
 ) -> Bool {
-  proved require is_weighing(weighed, line_ups, rules.blend), lists_all(order, line_ups.all.size)
+  proved require is_weighing(weighed, line_ups, rules.blend, rules.whole_votes)
+  proved require lists_all(order, line_ups.all.size)
   claim result == always_meet(line_ups.roster, rules, required)
   claim lists_all(order, line_ups.all.size)
 

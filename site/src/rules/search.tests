@@ -87,7 +87,17 @@ type People = Int where 1 <= it <= 5
 
 test "the answer is the model's" (seed: u64, size: People, required: Requirements, kept: Kept) {
   set_time_limit(120s)
-  group = model.draw_group(seed, size)
+  group = model.draw_group(seed, size).with_whole_votes(each(false, true))
   expect nearest(Question { roster: group.people, present: group.rules, required, kept })
     == group.nearest(required, kept)
+}
+
+test "in whole votes, the search passes over rules that are only fair before rounding" {
+  // Dot's 0.4% settles any tie among the others, but it rounds to no vote.
+  plan = by_money("Ann,,0,249\nBob,,0,249\nCal,,0,249\nEve,,0,249\nDot,,0,4")
+  kept = Kept { head_count: true }
+  var asked = Question { roster: plan.roster, present: plan.rules, required: Requirements {}, kept }
+  expect nearest(asked) == plan.rules
+  asked.present.whole_votes = true
+  expect nearest(asked) == Rules { ..asked.present, blend: Blend { equal: 5, work: 0, money: 95 } }
 }

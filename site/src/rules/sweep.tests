@@ -5,7 +5,7 @@ import ./share
 
 test "each stop has the independent model's figures for its majority" (seed: u64) {
   set_time_limit(120s)
-  group = model.draw_group(seed, 1 + Int(seed % 9))
+  group = model.draw_group(seed, 1 + Int(seed % 9)).with_whole_votes(each(false, true))
   of = assembly.convene(group.people, group.rules, group.together)
   for stop in over_majorities(of.game.voters, of.total_weight, of.game.heads_needed) {
     for voter in Group {

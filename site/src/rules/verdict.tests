@@ -12,7 +12,7 @@ fn lines(group: Group, required: Requirements) -> List<Text> {
 type People = Int where 1 <= it <= 9
 
 test "a verdict is the model's" (seed: u64, size: People, required: Requirements) {
-  group = model.draw_group(seed, size)
+  group = model.draw_group(seed, size).with_whole_votes(each(false, true))
   expect lines(group, required) == group.verdict(required)
 }
 

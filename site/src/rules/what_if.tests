@@ -32,7 +32,7 @@ fn model_totals(group: Group, employer: Str) -> (Text, Text) {
 
 test "an employer's totals match the independent model" (seed: u64) {
   set_time_limit(120s)
-  group = model.draw_group(seed, 1 + Int(seed % 14))
+  group = model.draw_group(seed, 1 + Int(seed % 14)).with_whole_votes(each(false, true))
   both = compare(group.people, group.rules, "acme")
   expect (share.text(both.apart.weight), share.text(both.apart.power))
     == model_totals(Group { ..group, together: [] }, "Acme")
