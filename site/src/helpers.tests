@@ -34,6 +34,16 @@ pub fn by_money(list: Str, majority: Majority = :more_than_half, head_count: Hea
   Plan { ..quartet(), roster: roster_text.parse(list), rules }
 }
 
+pub const whole_box = "Use whole votes"
+pub const the_four = "Ann,Acme,0,400\nBob,Acme,0,300\nCal,,0,200\nDot,,0,100"
+
+// The founders in this list, weighted by money alone, with whole votes ticked.
+pub fn open_in_whole_votes(list: Str) -> BrowserTab {
+  tab = open_with(by_money(list))
+  tab.click(whole_box)
+  tab
+}
+
 pub fn open_with(start: Plan, browser: Str = "tab") -> BrowserTab {
   tab = test_tabs.open_tab("/", browser: browser)
   tab.store(:local, "plan", json.encode(start))

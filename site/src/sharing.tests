@@ -1,5 +1,7 @@
 import test_tabs { BrowserTab, css, open_tab }
-import ./helpers { link_from, open_with, quartet, readings, ribbon_labels, save_as, ticked }
+import ./helpers {
+  link_from, open_with, quartet, readings, ribbon_labels, save_as, ticked, whole_box,
+}
 
 with test_tabs
 
@@ -77,10 +79,23 @@ test "a first visit by link shows the sender's charters, and not the example's u
 }
 
 // Opens a plan as an earlier version wrote it, from a link or from the browser's storage.
-fn open_earlier(roster: Str, together: Str, is_link: Bool) -> BrowserTab {
+fn open_earlier(
+  roster: Str,
+  together: Str,
+  is_link: Bool,
+  has_charter: Bool = false,
+) -> BrowserTab {
   rules = `{"blend":{"equal":0,"work":0,"money":100},"majority":"more_than_half","head_count":0}`
-  plan =
-    `{"roster":[` + roster + `],"rules":` + rules + `,"together":[` + together + `],"charters":[]}`
+  charters = if has_charter { `{"name":"Old","rules":` + rules + `}` } else { "" }
+  plan = `{"roster":[`
+    + roster
+    + `],"rules":`
+    + rules
+    + `,"together":[`
+    + together
+    + `],"charters":[`
+    + charters
+    + `]}`
   if is_link { return open_tab("/#plan={plan.percent_encode()}") }
   tab = open_tab("/")
   tab.store(:local, "plan", plan)
@@ -115,4 +130,12 @@ test "a plan from before there were requirements gets the first two alone" {
   tab = open_earlier(roster, "", is_link: each(false, true))
   expect ribbon_labels(tab) == ["Ann 100% 100%"]
   expect ticked(tab) == (true, true, false, "50")
+}
+
+test "a plan from before there were whole votes opens without them, and so do its charters" {
+  roster = `{"name":"Ann","employer":"","hours":0,"dollars":30}`
+  tab = open_earlier(roster, "", is_link: each(false, true), has_charter: true)
+  expect not tab.is_checked(whole_box)
+  expect tab.texts(css(".clause"))
+    == List.filled(2, "Weight is 100% money. Passing takes over half of it.")
 }

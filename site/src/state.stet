@@ -49,6 +49,8 @@ action offer_undo(message: Text, before: Plan) {
 
 pub fn set_blend(blend: Blend) { change(it => it.rules.blend = blend) }
 
+pub fn set_whole_votes(is_used: Bool) { change(it => it.rules.whole_votes = is_used) }
+
 pub fn set_majority(majority: Majority) { change(it => it.rules.majority = majority) }
 
 pub fn set_head_count(heads: Heads) { change(it => it.rules.head_count = heads) }

@@ -1,14 +1,15 @@
 // Puts rules and names into words.
-import ./rules/assembly { Seat }
+import ./rules/assembly { Seat, game_of }
 import ./rules/charter { Basis, Majority, Rules }
 import ./rules/findings { Lift }
-import ./rules/founders { Founder }
+import ./rules/founders { Founder, Roster }
 import ./rules/game { Heads, Weight }
 import ./rules/near_miss
 import ./rules/requirements { Limit }
 import ./rules/search { Kept }
 import ./rules/share
 import ./rules/verdict { Breach, Verdict }
+import ./rules/weights
 
 pub fn listed(items: [Text]) -> Text {
   if items.size <= 1 { return items.join("") }
@@ -80,8 +81,26 @@ fn ranges(stretches: [(Majority, Majority)]) -> Text {
   worded.join(", or ")
 }
 
-// The rules as a charter would state them, for a group of this size.
-pub fn clause(rules: Rules, group_size: Size) -> Text {
+// The rules as a charter would state them, for these founders.
+pub fn clause(rules: Rules, roster: Roster) -> Text {
+  claim rules.head_count == 0 or result.contains(", and at least {people(rules.head_count)}")
+  claim rules.whole_votes or result == rules_sentence(rules, roster.size)
+
+  // A meeting that counts to this number reaches the page's own result, whoever teams up.
+  spec all_votes = weights.held(roster, rules.blend, whole_votes: true).sum()
+  claim if rules.whole_votes {
+    every together: List<Text> {
+      result.ends_with(" is {game_of(roster, rules, together).weight_needed} of {all_votes}.")
+    }
+  }
+
+  sentence = rules_sentence(rules, roster.size)
+  if not rules.whole_votes { return sentence }
+  total = weights.held(roster, rules.blend, rules.whole_votes).sum()
+  "{sentence} In whole votes, the majority is {rules.majority.weight_needed(total)} of {total}."
+}
+
+fn rules_sentence(rules: Rules, group_size: Size) -> Text {
   // Founders agree to these words, so they give the number that's held, whoever joins or leaves.
   claim rules.head_count == 0 or result.contains(", and at least {people(rules.head_count)}")
 

@@ -59,7 +59,7 @@ pub view Charters() {
 }
 
 view Clause(rules: Rules) {
-  <p class="clause">{wording.clause(rules, state.roster.size)}</p>
+  <p class="clause">{wording.clause(rules, state.roster)}</p>
 }
 
 view SaveForm() {

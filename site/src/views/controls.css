@@ -8,6 +8,8 @@ legend { margin-bottom: 0.4rem; padding: 0; font: 600 1.1rem var(--font-heading)
 .slider strong { grid-area: 1 / 2; font-variant-numeric: tabular-nums; }
 .slider input { grid-column: 1 / -1; width: 100%; min-height: 0; height: 1.25rem; margin: 0; }
 
+.whole-votes { display: flex; align-items: center; gap: 0.5rem; font-weight: 400; }
+
 .bloc { display: flex; align-items: center; gap: 0.5rem; }
 .bloc .employer { overflow: hidden; text-overflow: ellipsis; white-space: nowrap; }
 .bloc small { flex: none; margin-left: auto; }

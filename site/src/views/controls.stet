@@ -12,6 +12,14 @@ pub view Controls() {
       <legend>"Blend the weights"</legend>
       <BlendPicker/>
       for basis in Basis.all { <BlendSlider basis={basis}/> }
+      <label class="whole-votes">
+        <input
+          type="checkbox"
+          checked={state.rules.whole_votes}
+          on.change={state.set_whole_votes(checked)}
+        />
+        "Use whole votes"
+      </label>
     </fieldset>
     <fieldset>
       <legend>"Set what it takes to pass"</legend>

@@ -5,7 +5,7 @@ pub view Method() {
     <div>
       <h2>"The count"</h2>
       <p>
-        "Everyone votes yes or no, and every combination is counted once. Nothing is sampled, and weights are only rounded to be shown. John Banzhaf used this count in 1965, to show that three of a county board’s six members had no power at all."
+        "Everyone votes yes or no, and every combination is counted once. Nothing is sampled, and weights are only rounded to be shown, unless you choose whole votes, which are then the weights that count. John Banzhaf used this count in 1965, to show that three of a county board’s six members had no power at all."
       </p>
     </div>
     <div>

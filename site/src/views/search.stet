@@ -60,7 +60,7 @@ pub view Search() {
         :ended(some(rules)) => if rules == state.rules {
           <p>"Your rules already meet your requirements."</p>
         } else {
-          <p class="suggested">{wording.clause(rules, state.roster.size)}</p>
+          <p class="suggested">{wording.clause(rules, state.roster)}</p>
           <button on.click={state.use_rules(rules)}>"Use these rules"</button>
         }
       }

@@ -2,7 +2,7 @@ import json
 import test_tabs { BrowserTab, css, open_tab, wait }
 import ../helpers {
   by_money, enter_limit, limit_field, open_with, paste_list, readings, require_limit, save_as,
-  seven_pairs, two_blocs, verdict_lines,
+  seven_pairs, two_blocs, verdict_lines, whole_box,
 }
 import ../rules/plan { Plan }
 
@@ -110,10 +110,11 @@ test "an answer or a search is dropped when this tab or another changes what was
   other = open_with(by_money(two_blocs))
   tab = start_search(is_finished: each(false, true))
   changer = if each(false, true) { other } else { tab }
-  match each(0..4) {
+  match each(0..5) {
     0 => changer.click("Remove Eve")
     1 => changer.type("Majority of the weight", "1")
     2 => changer.click("Nobody can block alone")
+    3 => changer.click(whole_box)
     else => enter_limit(changer, "60")
   }
 
