@@ -10,12 +10,13 @@ import ../state
 import ./founder_form { FounderForm }
 import ./list_form { ListForm }
 
-// A bloc's members have no count or power of their own.
+// A bloc's members have no count or power of their own, and nobody has votes unless they're in use.
 data Line {
   name: Text,
   employer: Text,
   hours: Int,
   dollars: Int,
+  votes: Int?,
   weight: Share,
   decisive: Int?,
   power: Share?,
@@ -34,6 +35,7 @@ live lines = {
       employer: person.employer,
       hours: person.hours,
       dollars: person.dollars,
+      votes: if state.rules.whole_votes { own[at] } else { none },
       weight: share.of(own[at], state.current.total_weight),
       decisive: if seat.is_bloc() { none } else { seat.power.decisive },
       power: if seat.is_bloc() { none } else { seat.power.index },
@@ -48,11 +50,12 @@ pub view RosterTable() {
     column("employer", "Employer", cell_class: "wrap"),
     column("hours", "Hours", cell_class: "wide-only"),
     column("dollars", "Money", cell_class: "wide-only"),
+    column("votes", "Votes"),
     column("weight", "Weight"),
     column("decisive", "Decisive in", cell_class: "wide-only"),
     column("power", "Power"),
     data_table.actions_column("Edit or remove", width: 96),
-  ]
+  ].filter(it => it.field != "votes" or state.rules.whole_votes)
   live table = data_table.table(@lines, line => line.name, @columns)
   live is_full = state.roster.size == max_voters
 
@@ -60,7 +63,7 @@ pub view RosterTable() {
     @editing = :founder(state.roster.first_where(person => person.name == name) else return)
   }
 
-  <section id="founders" class="panel">
+  <section id="founders" class="panel" class.has-votes={state.rules.whole_votes}>
     <header>
       <hgroup>
         <h2>"The founders"</h2>
@@ -109,6 +112,7 @@ view Cell(line: Line, field: Str) {
     </span>
     "hours" => "{line.hours.with_commas()}"
     "dollars" => "${line.dollars.with_commas()}"
+    "votes" => if line.votes is some(votes) { "{votes}" }
     "weight" => "{share.text(line.weight)}"
     "decisive" => if line.decisive is some(count) { {count.with_commas()} } else { "–" }
     else => if line.power is some(power) {

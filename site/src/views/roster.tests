@@ -1,5 +1,8 @@
 import test_tabs { BrowserTab, css, open_tab }
-import ../helpers { named, open_group, open_with, paste_list, quartet, ribbon_labels, save_as }
+import ../helpers {
+  named, open_group, open_in_whole_votes, open_with, paste_list, quartet, ribbon_labels, save_as,
+  seven_pairs, the_four, whole_box,
+}
 import ../rules/model
 
 with test_tabs
@@ -54,6 +57,76 @@ test "for fourteen people, the table's weights, counts and powers are the model'
         }
     }
   }
+}
+
+fn headings(tab: BrowserTab) -> Text { tab.texts(css("#founders th")).join(", ") }
+
+test "the table has a column of votes just while they're in use, with each member's own" {
+  tab = open_in_whole_votes(the_four)
+  expect headings(tab).starts_with("Name, Employer, Hours, Money, Votes, Weight, Decisive in")
+  expect column_texts(tab, 5) == ["40", "30", "20", "10"]
+  tab.click("Acme votes together")
+  expect column_texts(tab, 5) == ["40", "30", "20", "10"]
+  expect column_texts(tab, 8) == ["in a bloc", "in a bloc", "0%", "0%"]
+  tab.click(whole_box)
+  expect headings(tab).starts_with("Name, Employer, Hours, Money, Weight, Decisive in")
+  expect column_texts(tab, 5) == ["40.0%", "30.0%", "20.0%", "10.0%"]
+}
+
+test "equals get the same votes, and a weight is a share of all the votes" {
+  (list, votes, weights) = each(
+    ("Ann\nBob\nCal", "33 33 33", "33.3% 33.3% 33.3%"),
+    (
+      "A\nB\nC\nD\nE\nF\nG\nH",
+      "13 13 13 13 13 13 13 13",
+      "12.5% 12.5% 12.5% 12.5% 12.5% 12.5% 12.5% 12.5%",
+    ),
+    (
+      "Ann,,0,392\nBob,,0,344\nCal,,0,250\nDot,,0,10\nEve,,0,4",
+      "39 34 25 1 0",
+      "39.4% 34.3% 25.3% 1.0% 0%",
+    ),
+  )
+
+  tab = open_in_whole_votes(list)
+  expect column_texts(tab, 5).join(" ") == votes and column_texts(tab, 6).join(" ") == weights
+}
+
+test "for fourteen people, the table's votes are the model's, and add up to the total that's shown" {
+  set_time_limit(120s)
+  groups = [model.at_the_limits(:more_than_half, head_count: 0, blocs: 1)].list()
+    + List.filled_by(5, seed => model.draw_group(u64(seed), 14))
+  group = groups[each(0..6)].with_whole_votes(true)
+  tab = open_group(group)
+  expect column_texts(tab, 5) == group.votes().map(votes => "{votes}")
+  expect tab.texts(css(".draft .clause"))[0].ends_with(" of {group.votes().sum()}.")
+}
+
+test "with votes, the table fits a phone even with the longest names, and its pane on a laptop" {
+  set_time_limit(120s)
+  tab = open_tab("/")
+  tab.click(whole_box)
+  width = each(360, 1220)
+  if width == 360 {
+    long = "W".repeat(22)
+    paste_list(tab, seven_pairs().replace("P", long).replace("E", long))
+  }
+
+  tab.resize(width, 740)
+  expect tab.is_visible(css("#founders tbody tr:first-child td:nth-child(5)"))
+  expect not tab.overflows_horizontally(css("html"))
+  expect tab.bounding_box(css("#founders table")).width
+    <= tab.bounding_box(css("#founders > header")).width
+}
+
+test "a table that's sorted by votes goes back to its own order when they go" {
+  tab = open_in_whole_votes(the_four)
+  tab.click(css("#founders th button", text: "Votes"))
+  expect column_texts(tab, 1) == ["Dot", "Cal", "Bob", "Ann"]
+  tab.click(whole_box)
+  expect column_texts(tab, 1) == ["Ann", "Bob", "Cal", "Dot"]
+  tab.resize(360, 740)
+  expect tab.texts(css("#founders select")) == ["Default order"]
 }
 
 test "a newcomer changes everyone's power" {
