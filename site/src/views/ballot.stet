@@ -12,14 +12,18 @@ pub view Ballot() {
   live has_weight = @tally.weight >= @game.weight_needed
   live has_heads = @tally.heads >= @game.heads_needed
   live in_favor = share.of(@tally.weight, state.current.total_weight)
-  live amount = wording.in_favor(state.rules.majority, @tally.weight, state.current.total_weight)
+  live amount = if state.rules.whole_votes {
+    "{@tally.weight} of {state.current.total_weight} votes"
+  } else {
+    "{wording.in_favor(state.rules.majority, @tally.weight, state.current.total_weight)} of the weight"
+  }
 
   <div class="ballot">
     <p class="verdict" class.lost={not @game.passes(trial.votes)} role="status">
       {verdict(@has_weight, @has_heads)}
     </p>
     <Meter
-      label="{@amount} of the weight in favor"
+      label="{@amount} in favor"
       need="needs {wording.majority(state.rules.majority)}"
       filled={share.percent(@in_favor)}
       line={share.percent(share.of(@game.weight_needed, state.current.total_weight))}
@@ -38,6 +42,7 @@ pub view Ballot() {
       for at, seat in state.current.seats key seat.members[0] {
         <VoteButton
           seat={seat}
+          votes={if state.rules.whole_votes { @game.voters[at].weight } else { none }}
           is_for={trial.votes[at]}
           can_tip={@game.hangs_on(trial.votes, at)}
           on.click={trial.switch_sides(at)}
@@ -73,7 +78,8 @@ view Meter(label: Str, need: Str, filled: F64, line: F64, is_met: Bool) {
   </div>
 }
 
-view VoteButton(seat: Seat, is_for: Bool, can_tip: Bool, on.click) {
+// `votes` is none unless the rules use whole votes.
+view VoteButton(seat: Seat, votes: Int?, is_for: Bool, can_tip: Bool, on.click) {
   <button
     class="vote tone-{state.tone_of(seat.employer)}"
     class.tips={can_tip}
@@ -84,7 +90,11 @@ view VoteButton(seat: Seat, is_for: Bool, can_tip: Bool, on.click) {
     <span class="name">{seat.name}</span>
     <small>
       if not can_tip {
-        {share.text(seat.weight)}
+        if votes is some(count) {
+          {count.with_noun("vote", "votes")}
+        } else {
+          {share.text(seat.weight)}
+        }
       } else if is_for {
         "decisive"
       } else {

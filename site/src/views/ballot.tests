@@ -1,5 +1,7 @@
 import test_tabs { css }
-import ../helpers { by_money, open_group, open_with, quartet, switch_vote }
+import ../helpers {
+  by_money, open_group, open_in_whole_votes, open_with, quartet, switch_vote, the_four, whole_box,
+}
 import ../rules/charter { Majority }
 import ../rules/model { percent_text }
 
@@ -113,4 +115,38 @@ test "among fourteen people at the limits, one dollar and one hour put a vote ov
   tab = open_group(model.at_the_limits(:more_than_half, head_count: 0, blocs: 0))
   for at in first..first + 7 { switch_vote(tab, "P{at}") }
   expect tab.texts(css(".meter strong")) == ["Just {side} half of the weight in favor"]
+}
+
+test "in whole votes, each voter and the tally are given in votes" {
+  tab = open_in_whole_votes("Ann,,0,392\nBob,,0,344\nCal,,0,250\nDot,,0,10\nEve,,0,4")
+  expect tab.texts(css(".vote small")) == ["39 votes", "34 votes", "25 votes", "1 vote", "0 votes"]
+  expect tab.texts(css(".meter strong")) == ["99 of 99 votes in favor"]
+  tab.click(whole_box)
+  expect tab.texts(css(".vote small")) == ["39.2%", "34.4%", "25.0%", "1.0%", "0.4%"]
+  expect tab.texts(css(".meter strong")) == ["100% of the weight in favor"]
+}
+
+test "a bloc casts its members' votes, and a head count still applies" {
+  tab = open_in_whole_votes(the_four)
+  tab.click("Acme votes together")
+  tab.click("All against")
+  switch_vote(tab, "Acme bloc")
+  expect tab.texts(css(".meter strong")) == ["70 of 100 votes in favor"]
+  expect tab.texts(css(".vote small")) == ["decisive", "20 votes", "10 votes"]
+  expect tab.is_visible("The proposal passes.")
+  tab.type("Head count", "3")
+  expect tab.is_visible("It fails: too few people.")
+  tab.click("All against")
+  expect tab.texts(css(".vote small")) == ["70 votes", "20 votes", "10 votes"]
+}
+
+test "in whole votes, a trial vote comes out as a count by hand would" {
+  // Ann and Bob have 50.8% under the blend, but only 50 of the 100 votes.
+  tab = open_in_whole_votes("Ann,,0,254\nBob,,0,254\nCal,,0,246\nDot,,0,236\nEve,,0,10")
+  for name in ["Cal", "Dot", "Eve"] { switch_vote(tab, name) }
+  expect tab.texts(css(".meter strong")) == ["50 of 100 votes in favor"]
+  expect tab.is_visible("It fails: too little weight.")
+  switch_vote(tab, "Eve")
+  expect tab.texts(css(".meter strong")) == ["51 of 100 votes in favor"]
+  expect tab.is_visible("The proposal passes.")
 }
