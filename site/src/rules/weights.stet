@@ -19,8 +19,14 @@ pub fn held(people: [Founder], blend: Blend, whole_votes: Bool) -> List<Weight> 
   // Rounding never leaves the whole group without a vote.
   claim 0 < result.sum() <= max_weight
 
-  // Nor does it put anyone behind someone who has done no more and given no more, so equals get the
-  // same.
+  // Founders with the same hours and dollars get the same, wherever they are in the list.
+  claim every a, first in people {
+    every b, second in people {
+      if first.hours == second.hours and first.dollars == second.dollars { result[a] == result[b] }
+    }
+  }
+
+  // Rounding puts nobody behind someone who has done no more and given no more.
   claim every a, first in people {
     every b, second in people {
       if first.hours >= second.hours and first.dollars >= second.dollars { result[a] >= result[b] }
