@@ -11,11 +11,12 @@ pub view Ballot() {
   live tally = @game.tally(trial.votes)
   live has_weight = @tally.weight >= @game.weight_needed
   live has_heads = @tally.heads >= @game.heads_needed
-  live in_favor = share.of(@tally.weight, state.current.total_weight)
+  live total = state.current.total_weight
+  live in_favor = share.of(@tally.weight, @total)
   live amount = if state.rules.whole_votes {
-    "{@tally.weight} of {state.current.total_weight} votes"
+    "{@tally.weight} of {@total} votes"
   } else {
-    "{wording.in_favor(state.rules.majority, @tally.weight, state.current.total_weight)} of the weight"
+    "{wording.in_favor(state.rules.majority, @tally.weight, @total)} of the weight"
   }
 
   <div class="ballot">
@@ -26,7 +27,7 @@ pub view Ballot() {
       label="{@amount} in favor"
       need="needs {wording.majority(state.rules.majority)}"
       filled={share.percent(@in_favor)}
-      line={share.percent(share.of(@game.weight_needed, state.current.total_weight))}
+      line={share.percent(share.of(@game.weight_needed, @total))}
       is_met={@has_weight}
     />
     if @game.heads_needed > 0 {
