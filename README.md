@@ -50,9 +50,9 @@ These fill in what the brief leaves open.
   bloc that's lifted anywhere in it, which gives those majorities.
 - A charter holds only rules, and is always tried on the current founders.
 - A majority is over half, two thirds, or at least a whole percentage from 51 to 100. Nobody abstains.
-- A trial vote that rounds to the majority's line without being on it reads "Just under" or "Just
-  over" that line. A bloc's note adds "Rounding hides the difference." if the two voters' weights or
-  powers round to the same figure.
+- Without whole votes, a trial vote that rounds to the majority's line without being on it reads "Just
+  under" or "Just over" that line. A bloc's note adds "Rounding hides the difference." if the two
+  voters' weights or powers round to the same figure.
 - A head count is a number of people, and keeps that number. If it's more than there are, it asks for
   everyone, and the rules' sentence and the slider say so. Moving the slider sets a number that's no
   more than there are.
@@ -124,7 +124,8 @@ These fill in what the brief leaves open.
 - The search runs in a worker, so the page stays usable. The slowest that was measured took 5.6 seconds,
   in Chromium on a four-core machine, and from 4 to 7 in earlier builds. That was for fourteen founders
   with mostly near-equal amounts, two of them colleagues, and a limit of 8%, which no rules meet. The
-  ticket's searches for fourteen founders take 0.2 seconds or less. No phone was timed.
+  ticket's searches for fourteen founders take 0.2 seconds or less. Whole votes were no slower. No
+  phone was timed.
 
 ## What's proved
 
@@ -151,8 +152,11 @@ The first three rules:
 
 What goes into the count:
 
-- **Weights follow the blend with no rounding,** and nobody gets less than someone who has done no
-  more and given no more (weights.stet).
+- **Without whole votes, weights follow the blend with no rounding.** With them, each founder has
+  their exact percentage to the nearest vote, with a half rounded up, and someone always has a vote.
+  The other claims here go by whichever the rules ask for (weights.stet).
+- **Founders with the same hours and dollars get the same weight or votes,** and nobody gets less than
+  someone who has done no more and given no more (weights.stet).
 - **A threshold is met exactly when its fraction is reached.** It's always over half of the weight,
   and never more than all of it (charter.stet).
 - **Every founder is in exactly one voter,** which has just its members' weight and heads. Two people
@@ -161,12 +165,14 @@ What goes into the count:
 
 What founders choose their rules from:
 
-- **An employer's totals in a charter** are its people's exact weight and its voters' exact counts,
+- **An employer's totals in a charter** are its people's weights and its voters' exact counts,
   added up and then rounded. Its weight is the same apart and as a bloc (what_if.stet).
 - **The chart's figures** cover every majority, in order, and give each voter their own power at
   each. The advice's ranges cover just the majorities with no veto and no wasted vote (sweep.stet,
   charter.stet).
-- **The rules' sentence** has the head count that they hold, in a group of any size (wording.stet).
+- **The rules' sentence** has the head count that they hold, in a group of any size. In whole votes,
+  it ends with the fewest votes that reach the majority in the count itself, whoever teams up, and the
+  sum of everyone's votes (wording.stet).
 - **The widest gap** is the widest between the rounded figures, and is left out only if all of them
   are under a point (findings.stet).
 - **A rounded share** is within 0.05 points of the truth, and is only 0% or 100% if it really is
@@ -185,8 +191,8 @@ Requirements and the search, which are rules 7 and 8:
 - **Each requirement is judged over all coalitions,** and the limit on the exact counts
   (requirements.stet).
 - **The search's answer meets the requirements however the switches are set,** and is among the rules
-  that it's to try. No others of those meet them and are nearer, or win the tie. It finds none only if
-  there are none (search.stet).
+  that it's to try, so it uses whole votes just if yours do. No others of those meet them and are
+  nearer, or win the tie. It finds none only if there are none (search.stet).
 
 Saved work:
 
@@ -225,7 +231,10 @@ these is refused.
 - That a verdict and a search come to an end, and that an answer or a search is dropped after a change.
 - The requirements' checkboxes, the limit's field, "Show me" and "Use these rules". The message for a
   worker that can't be loaded was only tried by hand.
-- The weights in the table of founders, and the map of coalitions.
+- The weights and votes in the table of founders, that its column adds up to the total that's shown,
+  and the map of coalitions.
+- What ticks and unticks "Use whole votes", and the votes in "Try a vote".
+- Rule 10, beyond the weights being the exact ones and the rules' sentence having nothing added.
 - That the advice and the chart's notes join neighboring majorities into one range.
 - That numbering a shared charter comes to an end, that it never gives two charters one name, and
   that opening a link twice adds nothing more.
@@ -234,10 +243,11 @@ these is refused.
 - The forms, pasted lists, the blocs' switches, saving, deleting, Undo, and writing and reading links.
 
 rules/model.tests is a plain model that shares no arithmetic with the code. Generated groups of one
-to fourteen people are compared with it, with several blocs, head counts and amounts at the limits.
-So are the page's main picture, names, table, map and verdict for fourteen people, and its whole chart,
-which checks the JavaScript too. Searches are compared with it for up to five people. The counts also
-match the known ones for the Common Market of 1958 and Nassau County.
+to fourteen people are compared with it, with several blocs, head counts and amounts at the limits,
+in whole votes and not. So are the page's main picture, names, table, map and verdict for fourteen
+people, and its whole chart, which checks the JavaScript too. Of those, only the table's votes are
+compared in whole votes. Searches are compared with it for up to five people. The counts also match
+the known ones for the Common Market of 1958 and Nassau County.
 
 ## The code
 
