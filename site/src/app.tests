@@ -143,5 +143,13 @@ test "a saved plan that breaks a rule is set aside, and the page says so" {
 
 test "no run of presses and entries makes the page panic" {
   set_time_limit(3m)
-  open_with(quartet()).run_random_steps(150)
+  tab = open_with(quartet())
+  for _ in 0..150 {
+    tab.run_random_steps(1)
+
+    // If a reload at the foot of the page leaves it shorter, Stet holds the scroll there until
+    // someone uses a key, the wheel or the scroll bar. A test scrolls with none of those, so its
+    // click would miss.
+    tab.press("shift")
+  }
 }
