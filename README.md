@@ -129,70 +129,72 @@ These fill in what the brief leaves open.
 
 ## What's proved
 
-These hold for every input. Nearly all the claims are in site/src/rules/, and they stop at the
-figures, lists and sentences that the views are given.
+These hold for every input. They're about the figures and lists that the page works out. Drawing those
+and putting them into words is only tested, apart from two parts of the rules' sentence, given below.
+A "voter" is one person or one bloc. "Weight" means votes if the rules use whole votes. Nearly all the
+files that are named are in site/src/rules/.
 
-The first three rules:
+Counting power, which is rules 1 to 3, and finding the notes for rule 5:
 
 - **The count is exact.** Each voter's count equals the number of coalitions in which they're
   decisive, from a list that has every coalition just once (banzhaf.stet).
 - **The extremes are found.** A voter is marked as blocking alone, passing alone or never mattering
-  exactly when that's true over all coalitions (power.stet). The lists of those who block and those
-  who never matter have just the voters so marked. Whoever can pass proposals alone is found, and is
+  exactly when that's true over all coalitions (power.stet). The lists of who can block and who never
+  matters leave nobody out, and add nobody. Anyone who can pass proposals alone is found, and is then
   the only voter who blocks or matters (findings.stet).
 - **The right name is given.** A person who votes for themselves has their own name and employer,
   and a bloc is named after its members' employer (assembly.stet).
 - **More weight never has less power,** between any two people who vote for themselves, both exactly
   and after rounding. The same goes for blocs, unless there's a head count and the lighter voter has
   more people (assembly.stet).
-- **That exception is always found.** Every voter who has more power than a heavier one is listed
-  once for a note, and is a bloc that brings more people to a head count (findings.stet). For the
-  chart, a voter's ranges cover just the majorities at which that's so, and the reason is always a head
-  count (sweep.stet).
+- **That exception is always found.** Every voter who has more power than a heavier one is picked out
+  for a note, and is always a bloc that brings more people to a head count (findings.stet). The chart
+  finds exactly the majorities at which this happens (sweep.stet).
 
 What goes into the count:
 
 - **Without whole votes, weights follow the blend with no rounding.** With them, each founder has
-  their exact percentage to the nearest vote, with a half rounded up, and someone always has a vote.
-  The other claims here go by whichever the rules ask for (weights.stet).
+  their exact percentage to the nearest vote, with a half rounded up, and someone always has a vote
+  (weights.stet).
 - **Founders with the same hours and dollars get the same weight or votes,** and nobody gets less than
   someone who has done no more and given no more (weights.stet).
-- **A threshold is met exactly when its fraction is reached.** It's always over half of the weight,
-  and never more than all of it (charter.stet).
-- **Every founder is in exactly one voter,** which has just its members' weight and heads. Two people
-  are in the same one just when they share an employer that votes together. A blank employer or
-  "Independent" is never shared, or offered as a bloc (blocs.stet, assembly.stet, founders.stet).
+- **The majority is judged exactly,** even for a vote that's right on the line. It always takes over
+  half of the weight, and never more than all of it (charter.stet).
+- **Every founder is counted once,** alone or in a bloc. A bloc is all the people of an employer that
+  votes together, with just their weight and their number. People whose employer is blank or
+  "Independent" never form a bloc, and aren't offered as one (blocs.stet, assembly.stet, founders.stet).
 
 What founders choose their rules from:
 
 - **An employer's totals in a charter** are its people's weights and its voters' exact counts,
   added up and then rounded. Its weight is the same apart and as a bloc (what_if.stet).
 - **The chart's figures** cover every majority, in order, and give each voter their own power at
-  each. The advice's ranges cover just the majorities with no veto and no wasted vote (sweep.stet,
-  charter.stet).
-- **The rules' sentence** has the head count that they hold, in a group of any size. In whole votes,
-  it ends with the fewest votes that reach the majority in the count itself, whoever teams up, and the
-  sum of everyone's votes (wording.stet).
-- **The widest gap** is the widest between the rounded figures, and is left out only if all of them
-  are under a point (findings.stet).
+  each. Its advice has exactly the majorities with no veto and no wasted vote, for the blocs that are
+  switched on at the time (sweep.stet, charter.stet).
+- **The rules' sentence keeps their head count,** whoever joins or leaves. In whole votes, its ending,
+  such as "67 of 100", is the fewest votes that reach the majority, out of everyone's (wording.stet).
+  The rest is only tested: its blend, its majority, how the head count's number is written, and that
+  it mentions no head count when there's none.
+- **The widest gap** between weight and power is the widest among the rounded figures. It's left out
+  only if every gap is under a point (findings.stet).
 - **A rounded share** is within 0.05 points of the truth, and is only 0% or 100% if it really is
   (share.stet).
-- **Rounding never puts a trial vote's weight on the wrong side of the line.** A weight that rounds to
-  the line's figure is exactly on it, or is found to be just under or just over (near_miss.stet).
+- **Rounding never makes a trial vote seem to reach a majority that it misses,** or the reverse. If the
+  weight in favor only rounds to the majority's figure, it's found to be just under or just over
+  (near_miss.stet).
 
 Requirements and the search, which are rules 7 and 8:
 
-- **A verdict finds no failing line-up just when no setting of the switches breaks a requirement.** It
-  counts the line-ups that fail, and has one line for each requirement that's ever broken, about the
-  first line-up in the list that breaks it. The voters who are found at fault there are just those who
-  break it (verdict.stet). Putting that into words is only tested.
-- **Every setting of the switches is one of the line-ups,** whose vote is the one that the main picture
-  would show (line_ups.stet, assembly.stet).
+- **Rules pass a verdict exactly when they meet the requirements however the switches are set.** A
+  verdict counts the line-ups that fail. For each broken requirement, it finds the first line-up that
+  breaks it, and exactly the voters who are at fault there (verdict.stet).
+- **No setting of the switches is missed,** and each is counted as the main picture would count it
+  (line_ups.stet, assembly.stet).
 - **Each requirement is judged over all coalitions,** and the limit on the exact counts
   (requirements.stet).
-- **The search's answer meets the requirements however the switches are set,** and is among the rules
-  that it's to try, so it uses whole votes just if yours do. No others of those meet them and are
-  nearer, or win the tie. It finds none only if there are none (search.stet).
+- **The search's answer meets the requirements however the switches are set.** It leaves "Use whole
+  votes" and the kept parts as they are. Among the rules that it's to try, it's the nearest that meets
+  them, with ties settled as above. It finds none only if none of those do (search.stet).
 
 Saved work:
 
@@ -201,8 +203,8 @@ Saved work:
   only the shared ones are left (plan.stet).
 - **Saving a charter** replaces one of the same name if there is one, and touches no other. Changing
   the founders leaves the charters and the rules alone (plan.stet).
-- **Editing a founder** never adds a voter or overwrites anyone else, and is refused if that founder
-  has since been changed or removed (founders.stet).
+- **Editing a founder** never adds a person or overwrites anyone else. It's refused if that founder
+  was changed or removed while the form was open (founders.stet).
 - **The page starts over only after a yes** (site/src/app.stet). This one relies on Stet's
   experimental model of a page.
 
@@ -211,8 +213,10 @@ Saved work:
 - Working out an assembly, a charter's comparison or the chart's figures is proved to end without a
   panic, for any valid roster and rules. That leaves out running out of memory or stack, and the
   count recurses only once for each voter. The other claims are about calls that return.
-- Whether two names are the same is left to Stet's `unicode.name_key`. It tells apart two that look
-  alike but differ in an invisible character. Dropping the six that are listed above is only tested.
+- Blocs, verdicts and the search only know that two people are colleagues if their employers' names
+  match, which is left to Stet's `unicode.name_key`. It ignores case, except that it doesn't pair
+  Turkish ı with I, or i with İ. A curly apostrophe for a straight one, or an invisible character, makes
+  two employers of one. Dropping the six invisible ones that are listed above is only tested.
 - Nothing is proved about the JavaScript that Stet generates.
 
 ## What's checked as it runs
