@@ -51,6 +51,14 @@ pub fn open_with(start: Plan, browser: Str = "tab") -> BrowserTab {
   tab
 }
 
+pub fn open_on_touch_screen(width: Int = 390, height: Int = 800) -> BrowserTab {
+  tab = test_tabs.open_blank_tab()
+  tab.add_touch_screen()
+  tab.resize(width, height)
+  tab.visit("/")
+  tab
+}
+
 pub fn open_group(group: Group) -> BrowserTab {
   open_with(Plan {
     roster: group.people,
@@ -73,6 +81,10 @@ pub fn named(tab: BrowserTab) -> List<Text> { tab.texts(css(".findings .names"))
 
 // What the sliders say: the three parts of the blend, the majority and the head count.
 pub fn readings(tab: BrowserTab) -> List<Text> { tab.texts(css(".slider strong")) }
+
+pub const example_readings: List<Text> = ["10%", "45%", "45%", "two thirds", "none"]
+
+pub fn saved_names(tab: BrowserTab) -> List<Text> { tab.texts(css(".saved h3 .title")) }
 
 pub fn switch_vote(tab: BrowserTab, name: Str) { tab.click(css(".vote .name", text: name)) }
 

@@ -1,13 +1,11 @@
-import test_tabs { BrowserTab, css, open_tab }
-import ../helpers { open_group, open_with, paste_list, quartet, readings, save_as }
+import test_tabs { css, open_tab }
+import ../helpers { open_group, open_with, paste_list, quartet, readings, save_as, saved_names }
 import ../rules/charter { Blend }
 import ../rules/founders { Founder }
 import ../rules/model
 import ../rules/roster_text
 
 with test_tabs
-
-fn saved_names(tab: BrowserTab) -> List<Text> { tab.texts(css(".saved h3 .title")) }
 
 test "a saved charter shows what colleagues gain by voting together" {
   tab = open_with(quartet())
