@@ -14,25 +14,31 @@ const sliders: List<Text> = [
 
 fn knobs(tab: BrowserTab) -> List<Text> { sliders.map(slider => tab.value(slider)) }
 
-// Brings the target to the middle of the screen, and puts a finger down `across` of the way along
-// it. The finger goes through these points, in pixels from there. Returns how far the page moved.
-fn swipe(tab: BrowserTab, target: Str, across: F64, path: [(F64, F64)]) -> F64 {
-  tab.hover(target)
-  size = tab.bounding_box(target)
-  tab.scroll_by(target, 0.0, size.y + size.height / 2.0 - 400.0)
-  tab.finger_down(target, size.width * across, size.height / 2.0)
-  (start, top) = (tab.bounding_box(target), tab.bounding_box(css(".page")).y)
+fn scrolled(tab: BrowserTab) -> F64 { -tab.bounding_box(css(".page")).y }
+
+// The place on the page that's `across` of the way along each of the target's matches.
+fn places(tab: BrowserTab, target: Str, across: F64) -> List<(F64, F64)> {
+  (page, boxes) = (tab.bounding_box(css(".page")), tab.bounding_boxes(target))
+  boxes.map(box => (box.x + box.width * across - page.x, box.y + box.height / 2.0 - page.y))
+}
+
+// Brings a place on the page to the middle of the screen, and puts a finger on it. The finger goes
+// through these points, in pixels from there. Returns how far the page moved.
+fn swipe_from(tab: BrowserTab, place: (F64, F64), path: [(F64, F64)]) -> F64 {
+  (page, (x, y)) = (css(".page"), place)
+  tab.scroll_by(page, 0.0, y - 400.0 - scrolled(tab))
+  start = scrolled(tab)
+  tab.finger_down(page, x, y)
   for (right, down) in path {
-    now = tab.bounding_box(target)
-    tab.finger_move(
-      target,
-      start.x - now.x + size.width * across + right,
-      start.y - now.y + size.height / 2.0 + down,
-    )
+    tab.finger_move(page, x + right, y + down + scrolled(tab) - start)
   }
 
   tab.finger_up()
-  (top - tab.bounding_box(css(".page")).y).abs()
+  (scrolled(tab) - start).abs()
+}
+
+fn swipe(tab: BrowserTab, slider: Str, across: F64, path: [(F64, F64)]) -> F64 {
+  swipe_from(tab, places(tab, slider, across)[0], path)
 }
 
 test "a swipe up from a slider scrolls the page, and leaves the rules and Undo alone" {
@@ -56,4 +62,42 @@ test "a sideways drag or a tap still sets a slider" {
   tab.tap("Head count")
   tab.reload()
   expect readings(tab) == ["100%", "0%", "0%", "two thirds", "6 of 12 people"]
+}
+
+// A thumb seldom goes straight. These wobble first, lean, or curve away once the page is moving.
+const scrolls: List<List<(F64, F64)>> = [
+  [(0.0, -200.0)],
+  [(0.0, 200.0)],
+  [(-9.0, 1.0), (-9.0, -200.0)],
+  [(-100.0, 140.0)],
+  [(0.0, -40.0), (-150.0, -120.0), (-200.0, -130.0)],
+]
+
+test "however a swipe goes, it sets no slider if it scrolls, and the next touch or key still does" {
+  set_time_limit(120s)
+  path = scrolls[each(0..scrolls.size)]
+  tab = open_on_touch_screen()
+  before = knobs(tab)
+  for slider in sliders {
+    expect swipe(tab, slider, 0.7, path) > 100.0
+    expect tab.stored(:local, "plan") is none and knobs(tab) == before
+  }
+
+  tab.press_in("Majority of the weight", "right")
+  tab.tap("Head count")
+  expect readings(tab)[3..] == ["67%", "6 of 12 people"]
+}
+
+test "wherever a swipe starts, it scrolls the page and leaves the plan and Undo as they were" {
+  set_time_limit(3m)
+  tab = open_on_touch_screen()
+  tab.tap("Delete Double majority")
+  plan = tab.stored(:local, "plan")
+
+  // Everything that could take a press, including whatever is added later.
+  targets = css("main :is(input, select, button, a, label, svg:not(.glyph), .stop.chosen + *)")
+  for place in places(tab, targets, 0.8) {
+    expect swipe_from(tab, place, [(0.0, 120.0)]) > 0.0
+    expect tab.stored(:local, "plan") == plan and tab.is_visible("Undo")
+  }
 }
