@@ -40,6 +40,7 @@ It's written in Stet, whose pages are experimental. It has only been tried in Ch
 9. Founders with the same hours and dollars get the same whole votes, and the total that's shown is the
    sum of the table's column.
 10. Rules without whole votes give every answer that they gave before there were whole votes.
+11. Scrolling never changes the plan.
 
 These fill in what the brief leaves open.
 
@@ -56,6 +57,9 @@ These fill in what the brief leaves open.
 - A head count is a number of people, and keeps that number. If it's more than there are, it asks for
   everyone, and the rules' sentence and the slider say so. Moving the slider sets a number that's no
   more than there are.
+- A finger or a pen sets a slider when it lifts, or once it has gone sideways. It sets nothing if it
+  scrolls the page, or catches a page that's still gliding. The triangle is dragged in every direction,
+  so a swipe that starts in it sets the blend and doesn't scroll. It isn't shown on a narrow screen.
 - If nobody has given any work, or any money, that part of the blend is shared equally.
 - A founder can have up to 20,000 hours and $1,000,000, so that exact weights stay fast to count.
 - Names and employers have up to 24 characters, and are compared without regard to case. Any

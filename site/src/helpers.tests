@@ -51,10 +51,10 @@ pub fn open_with(start: Plan, browser: Str = "tab") -> BrowserTab {
   tab
 }
 
-pub fn open_on_touch_screen(width: Int = 390, height: Int = 800) -> BrowserTab {
+pub fn open_on_touch_screen(width: Int = 390) -> BrowserTab {
   tab = test_tabs.open_blank_tab()
   tab.add_touch_screen()
-  tab.resize(width, height)
+  tab.resize(width, 800)
   tab.visit("/")
   tab
 }

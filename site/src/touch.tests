@@ -1,5 +1,5 @@
 // What a finger does: it scrolls the page, or sets a slider, and never both.
-import test_tabs { BrowserTab, css }
+import test_tabs { BrowserTab, css, wait }
 import ./helpers { example_readings, open_on_touch_screen, readings, saved_names }
 
 with test_tabs
@@ -56,6 +56,27 @@ test "a swipe up from a slider scrolls the page, and leaves the rules and Undo a
   expect readings(tab) == example_readings
 }
 
+test "a drag shows its rules before the finger lifts, and a touch that's interrupted sets none" {
+  tab = open_on_touch_screen()
+  (width, middle) = (tab.bounding_box("Head count").width, 10.0)
+  tab.finger_down("Head count", width * 0.9, middle)
+  tab.cancel_touch()
+  expect readings(tab) == example_readings
+  tab.finger_down("Head count", width * 0.9, middle)
+  tab.finger_move("Head count", width * 0.5, middle)
+  expect readings(tab)[4] == "6 of 12 people"
+  tab.finger_up()
+}
+
+test "the mouse sets a slider as it's pressed, even after a swipe from there" {
+  tab = open_on_touch_screen()
+  _ = swipe(tab, "Head count", 0.9, [(0.0, -100.0)])
+  tab.hover("Head count")
+  tab.pointer_down()
+  expect readings(tab)[4] == "6 of 12 people"
+  tab.pointer_up()
+}
+
 test "a sideways drag or a tap still sets a slider" {
   tab = open_on_touch_screen()
   _ = swipe(tab, "Equal votes", 0.12, [(280.0, 0.0)])
@@ -100,4 +121,26 @@ test "wherever a swipe starts, it scrolls the page and leaves the plan and Undo 
     expect swipe_from(tab, place, [(0.0, 120.0)]) > 0.0
     expect tab.stored(:local, "plan") == plan and tab.is_visible("Undo")
   }
+}
+
+test "a swipe that starts on the offer of Undo leaves it there" {
+  tab = open_on_touch_screen()
+  tab.tap("Delete Double majority")
+  wait(1s)
+  (target, before) = (each(css(".toast > span"), "Undo"), scrolled(tab))
+  tab.finger_down(target, 10.0, 10.0)
+  tab.finger_move(target, 10.0, -190.0)
+  tab.finger_up()
+  expect scrolled(tab) > before and not saved_names(tab).has("Double majority")
+  tab.tap("Undo")
+  expect saved_names(tab).has("Double majority")
+}
+
+test "on a tablet, a finger in the triangle sets the blend and doesn't scroll" {
+  tab = open_on_touch_screen(width: 1024)
+  picker = css(".blend-picker")
+  tab.finger_down(picker, 130.0, 130.0)
+  tab.finger_move(picker, 130.0, 10.0)
+  tab.finger_up()
+  expect readings(tab)[..3] == ["100%", "0%", "0%"] and scrolled(tab) == 0.0
 }
