@@ -1,5 +1,11 @@
+import json
 import test_tabs { BrowserTab, css, open_tab, wait }
-import ./helpers { link_from, paste_list, readings, saved_names }
+import ./helpers {
+  by_money, enter_limit, link_from, open_with, paste_list, readings, save_as, saved_names,
+  two_blocs,
+}
+import ./rules/charter { Charter }
+import ./rules/plan { Plan }
 
 with test_tabs
 
@@ -61,4 +67,109 @@ test "opening a link twice doesn't lose the founders that it replaced" {
   tab.visit(link)
   tab.click("Undo")
   expect tab.texts(css(".ribbons .name")) == ["Ann", "Bob", "Cal"]
+}
+
+// Each of these changes the plan or leaves it as it was, depending on what came before.
+type Press =
+  | use_charter
+  | save_charter
+  | column
+  | other_column
+  | founder
+  | list
+  | other_list
+  | limit
+  | show_me
+  | switch_bloc
+  | start_over
+  | link
+  | copy_link
+
+// Both blocs are switched on, as "Show me" would have them, but in another order and spelling.
+fn start() -> Plan {
+  founded = by_money(two_blocs)
+  Plan {
+    ..founded,
+    together: ["Bolt", "ACME"],
+    charters: ["Kept", "Spare"].map(name => Charter { name, rules: founded.rules }),
+  }
+}
+
+fn click_if_there(tab: BrowserTab, target: Str) {
+  if tab.count(target) == 1 { tab.click(target) }
+}
+
+fn Press.make(self, tab: BrowserTab) {
+  match self {
+    :use_charter => click_if_there(tab, "Use Kept")
+    :save_charter => save_as(tab, "Kept")
+    :column => press_column(tab, 1)
+    :other_column => press_column(tab, 18)
+    :founder => save_unchanged(tab, saved_plan(tab).roster[0].name)
+    :list => paste_list(tab, two_blocs)
+    :other_list => paste_list(tab, "Ann\nBob")
+    :limit => enter_limit(tab, "050")
+    :show_me => click_if_there(tab, css("#fair-rules .breach:last-child button"))
+    :switch_bloc => click_if_there(tab, "Acme votes together")
+    :start_over => {
+      tab.click("Start over")
+      tab.click("Use the example")
+    }
+    :link => {
+      shared = Plan { ..start(), together: ["Acme", "Bolt"], charters: [] }
+      tab.visit("/#plan={json.encode(shared).percent_encode()}")
+      click_if_there(tab, "Open it")
+    }
+    :copy_link => tab.click("Copy link")
+  }
+}
+
+// The plan as a person knows it, with its blocs as their switches show them.
+fn saved_plan(tab: BrowserTab) -> Plan {
+  saved = json.decode<Plan>(tab.stored(:local, "plan") else panic("nothing is saved"))
+  Plan { ..saved, together: tab.texts(css(".bloc:has(:checked) .employer")) }
+}
+
+fn offers(tab: BrowserTab) -> List<Text> { tab.texts(css(".toast", showing: "Undo")) }
+
+// Deletes a charter, and makes these presses, each in the same tab or another.
+fn check_undo(presses: [(Press, Bool)]) {
+  (tab, other) = (open_with(start()), open_tab("/"))
+  var undone = saved_plan(tab)
+  tab.click("Delete Spare")
+  for (press, is_elsewhere) in presses {
+    (before, offered) = (saved_plan(tab), offers(tab))
+    press.make(if is_elsewhere { other } else { tab })
+    if saved_plan(tab) == before {
+      expect offers(tab) == offered
+    } else {
+      expect offers(tab).size <= Int(not is_elsewhere)
+      undone = before
+    }
+  }
+
+  // Undo takes back the last change, and nothing else.
+  if not offers(tab).is_empty() {
+    tab.click("Undo")
+    expect saved_plan(tab) == undone
+  }
+}
+
+test "any press, made twice in any tab, withdraws Undo just if it changes the plan" {
+  set_time_limit(120s)
+  check_undo(List.filled(2, (Press.all[each(0..Press.all.size)], each(false, true))))
+}
+
+test "so does any run of presses" (presses: List<(Press, Bool)>) {
+  set_time_limit(120s)
+  check_undo(presses.first_items(6))
+}
+
+test "Undo outlasts another tab's saving the same plan in other words, but not its own closing" {
+  tab = open_tab("/")
+  tab.click("Delete Double majority")
+  tab.store(:local, "plan", " {tab.stored(:local, "plan") else ""}")
+  expect tab.is_visible("Undo")
+  if each(false, true) { tab.click("Dismiss") } else { tab.reload() }
+  expect not tab.is_visible("Undo")
 }
