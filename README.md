@@ -41,6 +41,7 @@ It's written in Stet, whose pages are experimental. It has only been tried in Ch
    sum of the table's column.
 10. Rules without whole votes give every answer that they gave before there were whole votes.
 11. Scrolling never changes the plan.
+12. Changing nothing never costs you your Undo.
 
 These fill in what the brief leaves open.
 
@@ -83,7 +84,9 @@ These fill in what the brief leaves open.
 - Opening a link replaces the founders, the rules and the requirements, and keeps the charters of both
   plans. A shared charter is numbered if its name is taken by one with other rules. Someone who has
   changed nothing in the example gets just the shared plan.
-- Undo lasts for ten seconds, or until the next change in any tab. After that, a deletion is final.
+- Undo lasts for ten seconds, or until the plan changes in any tab, or its message or the page is
+  closed. After that, a deletion is final. Whatever leaves the plan as it was leaves the offer as it
+  was, and makes none of its own. The order in which blocs were switched on is no part of the plan.
 - A browser that's killed may lose its last saves: seconds' worth when tried, and up to a minute by
   Stet's guide.
 

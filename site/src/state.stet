@@ -10,7 +10,7 @@ import ./rules/line_ups { LineUps }
 import ./rules/plan { Plan }
 import ./rules/requirements { Limit, Requirement }
 
-live saved = storage.slot("plan", example.start(), on.outside_change: offer_undo.stop())
+live saved = storage.slot("plan", example.start())
 
 pub live is_unreadable = @saved.is_unreadable
 pub live whole_plan = @saved.value
@@ -29,50 +29,47 @@ pub fn tone_of(employer: Str) -> Int {
   (@shared_employers.find_where(shared => founders.is_same_name(shared, employer)) else -1) + 1
 }
 
-// Undo puts back the whole plan, so any later change, here or in another tab, withdraws the offer.
-fn change(make_change: pure fn(edit Plan)) {
-  offer_undo.stop()
-  @saved.change(make_change)
-}
-
 fn change_with_undo(message: Str, make_change: pure fn(edit Plan)) {
   before = copy @saved.value
-  change(make_change)
-  if @saved.value != before { offer_undo(message, before) }
+  @saved.change(make_change)
+  if not @saved.value.is_same_as(before) { offer_undo(message, before) }
 }
 
+// Undo puts back the whole plan, so any later change, here or in another tab, withdraws the offer.
 action offer_undo(message: Text, before: Plan) {
   restart if running
 
-  if await toasts.show_with_button(message, "Undo") { @saved.set(before) }
+  after = copy @saved.value
+  is_pressed = await race(() => toasts.show_with_button(message, "Undo"), () => {
+    await until not @saved.value.is_same_as(after)
+    false
+  })
+
+  if is_pressed { @saved.set(before) }
 }
 
-pub fn set_blend(blend: Blend) { change(it => it.rules.blend = blend) }
+pub fn set_blend(blend: Blend) { @saved.change(it => it.rules.blend = blend) }
 
-pub fn set_whole_votes(is_used: Bool) { change(it => it.rules.whole_votes = is_used) }
+pub fn set_whole_votes(is_used: Bool) { @saved.change(it => it.rules.whole_votes = is_used) }
 
-pub fn set_majority(majority: Majority) { change(it => it.rules.majority = majority) }
+pub fn set_majority(majority: Majority) { @saved.change(it => it.rules.majority = majority) }
 
-pub fn set_head_count(heads: Heads) { change(it => it.rules.head_count = heads) }
-
-pub fn votes_together(employer: Str) -> Bool {
-  @together.any(other => founders.is_same_name(other, employer))
-}
+pub fn set_head_count(heads: Heads) { @saved.change(it => it.rules.head_count = heads) }
 
 pub fn set_together(employer: Str, is_together: Bool) {
-  change(it => {
+  @saved.change(it => {
     it.together.retain(other => not founders.is_same_name(other, employer))
     if is_together { it.together.push(employer) }
   })
 }
 
-pub fn set_line_up(employers: [Text]) { change(it => it.together = employers.list()) }
+pub fn set_line_up(employers: [Text]) { @saved.change(it => it.together = employers.list()) }
 
 pub fn set_required(requirement: Requirement, is_required: Bool) {
-  change(it => it.required.set(requirement, is_required))
+  @saved.change(it => it.required.set(requirement, is_required))
 }
 
-pub fn set_limit(limit: Limit) { change(it => it.required.limit = limit) }
+pub fn set_limit(limit: Limit) { @saved.change(it => it.required.limit = limit) }
 
 pub fn save_charter(name: Str) {
   change_with_undo("Saved “{name}”.", it => it.save_charter(name))

@@ -1,4 +1,5 @@
 import json
+import random
 import test_tabs { BrowserTab, css, open_tab, wait }
 import ./helpers {
   by_money, enter_limit, link_from, open_with, paste_list, readings, save_as, saved_names,
@@ -130,13 +131,17 @@ fn saved_plan(tab: BrowserTab) -> Plan {
   Plan { ..saved, together: tab.texts(css(".bloc:has(:checked) .employer")) }
 }
 
-fn offers(tab: BrowserTab) -> List<Text> { tab.texts(css(".toast", showing: "Undo")) }
+// The messages that have an Undo beside them.
+fn offers(tab: BrowserTab) -> List<Text> {
+  tab.texts(css(".toast:has(button:not(.toast-dismiss)) > span"))
+}
 
 // Deletes a charter, and makes these presses, each in the same tab or another.
 fn check_undo(presses: [(Press, Bool)]) {
   (tab, other) = (open_with(start()), open_tab("/"))
   var undone = saved_plan(tab)
   tab.click("Delete Spare")
+  expect offers(tab) == ["Deleted “Spare”."]
   for (press, is_elsewhere) in presses {
     (before, offered) = (saved_plan(tab), offers(tab))
     press.make(if is_elsewhere { other } else { tab })
@@ -160,9 +165,10 @@ test "any press, made twice in any tab, withdraws Undo just if it changes the pl
   check_undo(List.filled(2, (Press.all[each(0..Press.all.size)], each(false, true))))
 }
 
-test "so does any run of presses" (presses: List<(Press, Bool)>) {
+test "drawn runs of presses withdraw Undo just if they change the plan" {
   set_time_limit(120s)
-  check_undo(presses.first_items(6))
+  var draw = random.new(u64(each(0..12)))
+  check_undo(List.filled_by(8, _ => (Press.all[draw.below(Press.all.size)], draw.below(4) == 0)))
 }
 
 test "Undo outlasts another tab's saving the same plan in other words, but not its own closing" {

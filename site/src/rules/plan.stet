@@ -22,6 +22,19 @@ fn names_differ(charters: [Charter]) -> Bool {
   Set.of(charters.map(saved => saved.name)).size == charters.size
 }
 
+// Nobody can see the order or the spelling of `together`, so a difference there isn't a change.
+pub fn Plan.is_same_as(self, other: Plan) -> Bool {
+  Plan { ..self, together: @blocs() } == Plan { ..other, together: other.blocs() }
+}
+
+fn Plan.blocs(self) -> List<Text> {
+  founders.shared_employers(@roster).filter(employer => @votes_together(employer))
+}
+
+pub fn Plan.votes_together(self, employer: Str) -> Bool {
+  @together.any(other => founders.is_same_name(other, employer))
+}
+
 // Saves the current rules. They take the place of any charter that has the same name.
 pub fn Plan.save_charter(edit self, name: Str) {
   claim @charters.has(Charter { name, rules: @rules })

@@ -156,7 +156,7 @@ view BlocSwitch(employer: Str) {
       type="checkbox"
       role="switch"
       aria-label="{employer} votes together"
-      checked={state.votes_together(employer)}
+      checked={state.whole_plan.votes_together(employer)}
       on.change={state.set_together(employer, checked)}
     />
     <span class="swatch"></span>
