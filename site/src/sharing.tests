@@ -1,7 +1,8 @@
 import test_tabs { BrowserTab, css, open_tab }
 import ./helpers {
-  link_from, open_with, quartet, readings, ribbon_labels, save_as, ticked, whole_box,
+  link_from, open_with, quartet, readings, ribbon_labels, save_as, saved_names, ticked, whole_box,
 }
+import ./rules/charter { Majority }
 
 with test_tabs
 
@@ -37,6 +38,51 @@ test "a link asks before it replaces someone's work, and keeps their charters" {
   friend.visit(address)
   friend.click("Open it")
   expect friend.count(css(".saved")) == 6
+}
+
+// Someone who starts from the example, and saves a charter at each of these percentages.
+fn drafter(browser: Str, drafts: [(Text, Int)]) -> BrowserTab {
+  tab = open_tab("/", browser: browser)
+  for (name, percent) in drafts {
+    tab.type("Majority of the weight", "{Majority.at_least(percent).position()}")
+    save_as(tab, name)
+  }
+
+  tab
+}
+
+fn send(from: BrowserTab, to: BrowserTab) {
+  to.visit(link_from(from))
+  if to.is_visible("Open it") { to.click("Open it") }
+}
+
+// The charters that are listed above the example's four, each with its majority.
+fn drafts(tab: BrowserTab) -> List<Text> {
+  (names, clauses) = (saved_names(tab), tab.texts(css(".saved .clause")))
+  List
+    .filled_by(names.size - 4, at => {
+      (_, majority) = clauses[at].cut_text("at least ")
+      "{names[at]} at {(majority else "").first_bytes(3)}"
+    })
+    .sorted()
+}
+
+test "a shared charter whose name is free keeps it, and the message says which was numbered" {
+  ann = drafter("ann", [("Draft", 55)])
+  send(drafter("bob", [("Draft", 60), ("Draft (2)", 75)]), ann)
+  expect drafts(ann) == ["Draft (2) at 75%", "Draft (3) at 60%", "Draft at 55%"]
+  expect ann.is_visible("Opened the shared plan. Its “Draft” is your “Draft (3)”.")
+}
+
+test "links that are passed back and forth stop adding charters" {
+  (ann, bob) = (drafter("ann", [("Draft", 55)]), drafter("bob", [("Draft", 60)]))
+  send(ann, bob)
+  for _ in 0..4 {
+    send(bob, ann)
+    send(ann, bob)
+    expect drafts(ann) == ["Draft (2) at 55%", "Draft (3) at 60%", "Draft at 55%"]
+    expect drafts(bob) == ["Draft (2) at 55%", "Draft (3) at 60%", "Draft at 60%"]
+  }
 }
 
 test "a link asks first even if only the rules or the founders were changed" {
