@@ -85,12 +85,32 @@ pub fn Plan.adopt(edit self, shared: Plan) {
       or any theirs in shared.charters { stands_for(kept, theirs) }
   }
 
+  // A name that was free means the same rules to both people.
+  claim every theirs in shared.charters {
+    is_free = old self == example.start() or not names_other_rules(old @charters, theirs)
+    if is_free and not names_other_rules(shared.charters, theirs) {
+      names_its_rules(@charters, theirs) and not names_other_rules(@charters, theirs)
+    }
+  }
+
   if self == example.start() { @charters.clear() }
   @roster = shared.roster
   @rules = shared.rules
   @together = shared.together
   @required = shared.required
   for theirs in reverse shared.charters { @add_beside_others(theirs) }
+}
+
+pub spec fn names_its_rules(charters: [Charter], one: Charter) -> Bool {
+  any other in charters {
+    name_key(other.name) == name_key(one.name) and other.rules == one.rules
+  }
+}
+
+pub spec fn names_other_rules(charters: [Charter], one: Charter) -> Bool {
+  any other in charters {
+    name_key(other.name) == name_key(one.name) and other.rules != one.rules
+  }
 }
 
 // It has the same rules, and the same name or that name with a number after it.

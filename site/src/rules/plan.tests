@@ -89,3 +89,34 @@ test "a first visit by link has just the sender's plan" (
   visitor.adopt(sent)
   expect visitor == sent
 }
+
+fn saved_in_turn(saves: [(Title, Variety)]) -> Plan {
+  var plan = linked([])
+  for (title, variety) in saves {
+    plan.rules = rules_for(variety)
+    plan.save_charter(title.text)
+  }
+
+  plan
+}
+
+fn meanings(plan: Plan) -> Map<Text, Rules> {
+  Map.of(plan.charters, saved => (saved.name.lower_ascii(), saved.rules))
+}
+
+test "as links go back and forth, no new name is at odds, and only the first three add charters" (
+  first: List<(Title, Variety)>,
+  second: List<(Title, Variety)>,
+) {
+  var sender = saved_in_turn(first), receiver = saved_in_turn(second)
+  for exchange in 1..=6 {
+    before = meanings(receiver)
+    receiver.adopt(sender)
+    for name, rules in meanings(sender) {
+      expect meanings(receiver).get(name) == (before.get(name) else rules)
+    }
+
+    if exchange > 3 { expect meanings(receiver) == before }
+    (sender, receiver) = (receiver, sender)
+  }
+}
