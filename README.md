@@ -42,6 +42,8 @@ It's written in Stet, whose pages are experimental. It has only been tried in Ch
 10. Rules without whole votes give every answer that they gave before there were whole votes.
 11. Scrolling never changes the plan.
 12. Changing nothing never costs you your Undo.
+13. After a link is opened, each of its charters' names that was free means the same rules to both
+    people, and passing links back and forth stops adding charters.
 
 These fill in what the brief leaves open.
 
@@ -82,8 +84,12 @@ These fill in what the brief leaves open.
 - If Undo or another tab changes a founder whose form is open, that form can't be saved. An open list
   warns once before it replaces founders that have changed.
 - Opening a link replaces the founders, the rules and the requirements, and keeps the charters of both
-  plans. A shared charter is numbered if its name is taken by one with other rules. Someone who has
-  changed nothing in the example gets just the shared plan.
+  plans. Someone who has changed nothing in the example gets just the shared plan.
+- A shared charter keeps its name unless one of yours has that name with other rules. It then takes the
+  lowest number, from 2, that makes a name which neither plan gives to other rules, and isn't added
+  twice. If the link changes the plan, the message has a sentence for each such charter, in the link's
+  order, even one that you already had: "Its “Draft” is your “Draft (3)”." If a link that was written by
+  hand gives one name to two sets of rules, the earlier is numbered too.
 - Undo lasts for ten seconds, or until the plan changes in any tab, or its message or the page is
   closed. After that, a deletion is final. Whatever leaves the plan as it was leaves the offer as it
   was, and makes none of its own. The order in which blocs were switched on is no part of the plan.

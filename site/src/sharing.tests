@@ -85,6 +85,18 @@ test "links that are passed back and forth stop adding charters" {
   }
 }
 
+test "the message gives each numbered charter, even one that was there, unless nothing changes" {
+  ann = drafter("ann", [("Draft", 55), ("draft (2)", 60), ("Final", 55)])
+  bob = drafter("bob", [("Draft", 60), ("Final", 75)])
+  send(bob, ann)
+  message =
+    "Opened the shared plan. Its “Final” is your “Final (2)”. Its “Draft” is your “draft (2)”."
+  expect ann.texts(css(".toast > span")) == [message] and drafts(ann).size == 4
+  ann.click("Dismiss")
+  send(bob, ann)
+  expect ann.count(css(".toast")) == 0 and drafts(ann).size == 4
+}
+
 test "a link asks first even if only the rules or the founders were changed" {
   address = shared_address()
   friend = open_tab("/", browser: "friend")

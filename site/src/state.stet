@@ -9,6 +9,7 @@ import ./rules/example
 import ./rules/line_ups { LineUps }
 import ./rules/plan { Plan }
 import ./rules/requirements { Limit, Requirement }
+import ./wording
 
 live saved = storage.slot("plan", example.start())
 
@@ -40,10 +41,13 @@ action offer_undo(message: Text, before: Plan) {
   restart if running
 
   after = copy @saved.value
-  is_pressed = await race(() => toasts.show_with_button(message, "Undo"), () => {
-    await until not @saved.value.is_same_as(after)
-    false
-  })
+  is_pressed = await race(
+    () => toasts.show_with_button(message, "Undo"),
+    () => {
+      await until not @saved.value.is_same_as(after)
+      false
+    },
+  )
 
   if is_pressed { @saved.set(before) }
 }
@@ -97,7 +101,9 @@ pub fn remove_founder(name: Str) {
 }
 
 pub fn adopt(shared: Plan) {
-  change_with_undo("Opened the shared plan.", it => it.adopt(shared))
+  before = copy @saved.value
+  renamings = @saved.change(it => it.adopt(shared))
+  if not @saved.value.is_same_as(before) { offer_undo(wording.opened(renamings), before) }
 }
 
 pub fn start_over() {

@@ -5,6 +5,7 @@ import ./rules/findings { Lift }
 import ./rules/founders { Founder, Roster }
 import ./rules/game { Heads, Weight }
 import ./rules/near_miss
+import ./rules/plan { Renaming }
 import ./rules/requirements { Limit }
 import ./rules/search { Kept }
 import ./rules/share
@@ -160,4 +161,9 @@ pub fn tried(kept: Kept) -> Text {
   }
 
   "The search tried {blends}, with {majorities}, and with {head_counts}."
+}
+
+pub fn opened(renamings: [Renaming]) -> Text {
+  notes = renamings.map(renamed => " Its “{renamed.theirs}” is your “{renamed.yours}”.")
+  "Opened the shared plan.{notes.join("")}"
 }

@@ -34,7 +34,8 @@ fn summary(plan: Plan) -> List<Text> {
 
 test "a shared charter is numbered if its name is taken, and isn't repeated" {
   var own = linked([(:plain, 0), (:second, 1), (:other, 2)])
-  own.adopt(linked([(:loud, 3), (:other, 2)]))
+  expect own.adopt(linked([(:loud, 3), (:other, 2)]))
+    == [Renaming { theirs: "DRAFT", yours: "DRAFT (3)" }]
   expect summary(own) == ["DRAFT (3): 3", "Draft: 0", "Draft (2): 1", "Final: 2"]
 }
 
@@ -52,7 +53,7 @@ test "no run of links and saves gives two charters one name, and a link adds its
       }
       :open_link(charters) => {
         (before, shared) = (copy plan.charters, linked(charters))
-        plan.adopt(shared)
+        _ = plan.adopt(shared)
         expect plan.charters[plan.charters.size - before.size..] == before
         for theirs in shared.charters {
           expect plan.charters.any(
@@ -62,7 +63,7 @@ test "no run of links and saves gives two charters one name, and a link adds its
         }
 
         once = copy plan
-        plan.adopt(shared)
+        _ = plan.adopt(shared)
         expect plan == once
       }
     }
@@ -86,7 +87,7 @@ test "a first visit by link has just the sender's plan" (
   }
 
   var visitor = example.start()
-  visitor.adopt(sent)
+  expect visitor.adopt(sent).is_empty()
   expect visitor == sent
 }
 
@@ -111,7 +112,7 @@ test "as links go back and forth, no new name is at odds, and only the first thr
   var sender = saved_in_turn(first), receiver = saved_in_turn(second)
   for exchange in 1..=6 {
     before = meanings(receiver)
-    receiver.adopt(sender)
+    _ = receiver.adopt(sender)
     for name, rules in meanings(sender) {
       expect meanings(receiver).get(name) == (before.get(name) else rules)
     }
@@ -119,4 +120,30 @@ test "as links go back and forth, no new name is at odds, and only the first thr
     if exchange > 3 { expect meanings(receiver) == before }
     (sender, receiver) = (receiver, sender)
   }
+}
+
+test "a charter is numbered as low as both plans allow, and reported in the link's order" (
+  first: List<(Title, Variety)>,
+  second: List<(Title, Variety)>,
+) {
+  (shared, own) = (saved_in_turn(first), saved_in_turn(second))
+  var expected = meanings(own), reports = List<(Text, Text)>()
+  for name, rules in meanings(shared) {
+    var here = name
+    if meanings(own).get(name) is some(other) and other != rules {
+      names = List.filled_by(10, at => "{name} ({at + 2})")
+      here = names.first_where(
+        it => [own, shared].all(plan => (meanings(plan).get(it) else rules) == rules)
+      ) else panic("there aren't ten charters")
+      reports.push((name, here))
+    }
+
+    expected[here] = rules
+  }
+
+  var opened = own
+  renamings = opened.adopt(shared)
+  expect meanings(opened) == expected and opened.charters.size == expected.size
+  expect renamings.map(it => (it.theirs.lower_ascii(), it.yours.lower_ascii())) == reports
+  expect renamings.all(it => opened.charters.any(kept => kept.name == it.yours))
 }
