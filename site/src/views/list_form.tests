@@ -1,0 +1,36 @@
+import test_tabs { BrowserTab, css, open_tab }
+import ../helpers { open_with, paste_list, quartet, ribbon_labels }
+
+with test_tabs
+
+test "a line of commas with a tab after it is refused, and the founders stay as they were" {
+  tab = open_with(quartet())
+  before = ribbon_labels(tab)
+  rest = "Bob,,0,100\nCal,,0,100\nDot,,0,100"
+  (list, line) = each(("Ann,Acme,0,900\t\n{rest}", 1), ("Ann,Acme,0,900\nBob;;0;100\t", 2))
+  paste_list(tab, list)
+  expect tab.is_visible("Line {line}: separate the entries with commas or tabs, not both.")
+  tab.click("Cancel")
+  expect ribbon_labels(tab) == before
+  paste_list(tab, "Ann,Acme,0,900\n{rest}")
+  expect ribbon_labels(tab)[0] == "Ann 75.0% 100%"
+}
+
+test "between tabs, a name or an employer can still have a comma" {
+  tab = open_with(quartet())
+  paste_list(tab, "Lee, Ann\tAcme, Inc.\t0\t900\nBob\t\t\t\nCal\tBolt, Ltd")
+  expect tab.texts(css("#founders td:nth-child(-n + 2)"))
+    == ["Lee, Ann", "Acme, Inc.", "Bob", "Independent", "Cal", "Bolt, Ltd"]
+}
+
+fn messages(tab: BrowserTab) -> List<Text> { tab.texts(css(".toast > span")) }
+
+const with_headings = "Replaced the founders. The first line was taken for headings."
+
+test "the message says when the first line was taken for headings" {
+  tab = open_tab("/")
+  first = each("Bob,Acme,ten hours\n", "Name,Employer,Hours,Dollars\n", "")
+  paste_list(tab, "{first}Ann,Acme,10,400\nCal,,5,100")
+  expect tab.texts(css("#founders td:first-child")) == ["Ann", "Cal"]
+  expect messages(tab) == [if first.is_empty() { "Replaced the founders." } else { with_headings }]
+}
