@@ -243,3 +243,39 @@ test "cents are never rounded away, or read as more dollars" (dollars: Dollars, 
   cell = "${dollars.with_commas()}.{(1 + cents % 99).zero_pad(2)}"
   expect complaint("Ann\t\t0\t{cell}") == "Line 1: “{cell}” isn’t a whole number."
 }
+
+// What a spreadsheet or an editor can leave at either end of a line, where nobody sees it.
+table Stray   | text: Str {
+  nothing     | ""
+  space       | " "
+  tab         | "\t"
+  spaced_tab  | " \t\u{A0}"
+  empty_cells | "\t\t\t\t"
+  hidden_tab  | "\u{200B}\t\u{200B}"
+}
+
+test "blanks round a line never change who's in a list, though they may have it refused" (
+  separator: Separator,
+  is_quoted: Bool,
+  drawn: List<(Stray, Stray, u8, Hours, Dollars)>,
+) {
+  var people = List<Founder>(), lines = List<Text>()
+  for at, (before, after, length, hours, dollars) in drawn.first_items(3) {
+    entries = 1 + length % 4
+    founder = Founder {
+      name: "P{at}",
+      employer: if entries > 1 { "Acme" } else { "" },
+      hours: if entries > 2 { hours } else { 0 },
+      dollars: if entries > 3 { dollars } else { 0 },
+    }
+
+    quote = if is_quoted { "\"" } else { "" }
+    cells: List<Text> = [founder.name, founder.employer, "{founder.hours}", "{founder.dollars}"]
+    line = cells[..entries].map(cell => "{quote}{cell}{quote}").join(separator.text)
+    people.push(founder)
+    lines.push("{before.text}{line}{after.text}")
+  }
+
+  found = parse(lines.join("\n")) catch _ { return }
+  expect found == people
+}

@@ -1,5 +1,5 @@
 import test_tabs { BrowserTab, css, open_tab }
-import ../helpers { open_with, paste_list, quartet, ribbon_labels }
+import ../helpers { by_money, open_with, paste_list, quartet, ribbon_labels }
 
 with test_tabs
 
@@ -33,4 +33,28 @@ test "the message says when the first line was taken for headings" {
   paste_list(tab, "{first}Ann,Acme,10,400\nCal,,5,100")
   expect tab.texts(css("#founders td:first-child")) == ["Ann", "Cal"]
   expect messages(tab) == [if first.is_empty() { "Replaced the founders." } else { with_headings }]
+}
+
+const first_lines: List<Text> = [
+  "Bob",
+  "Name",
+  "Bob,Acme",
+  "Bob,Employer",
+  "Bob,After Hours",
+  "Bob,Acme,10",
+  "Bob,Acme,Hours worked",
+  "Bob\tAcme\tten hours\tlots",
+  "Name,Employer,0,0",
+  "Bob,Acme,10 hours",
+  "\n\nWho,Company,Hours",
+]
+
+test "every line of a list is a founder, or the page says why not, even if nothing changes" {
+  set_time_limit(120s)
+  tab = open_with(if each(false, true) { quartet() } else { by_money("Ann\nCal") })
+  paste_list(tab, "{first_lines[each(0..first_lines.size)]}\nAnn\nCal")
+  if tab.count(css("dialog .alert")) == 0 {
+    expect tab.count(css("#founders tbody tr")) + messages(tab).count(it => it == with_headings)
+      == 3
+  }
 }
