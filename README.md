@@ -80,7 +80,8 @@ These fill in what the brief leaves open.
   does. Any other first line is read as a founder.
 - A list is refused for headings in another order, a dollar sign in the hours, or an amount with cents
   or a leading zero. A line of fewer than four entries is refused if its employer is a number, or if
-  it has a semicolon and no tab.
+  it has a semicolon and no tab. A line that has a tab is refused if only its first entry is filled, and
+  that has a comma or a semicolon. So "Lee, Ann" between tabs needs a second entry, such as 0 hours.
 - If Undo or another tab changes a founder whose form is open, that form can't be saved. An open list
   warns once before it replaces founders that have changed.
 - Opening a link replaces the founders, the rules and the requirements, and keeps the charters of both

@@ -42,6 +42,10 @@ pub fn parse(text: Str) -> Roster {
 }
 
 fn split(line: Str) -> List<Text> {
+  if has_stray_tab(line) {
+    fail Mistake { message: "separate the entries with commas or tabs, not both." }
+  }
+
   if is_split_by_semicolons(line) {
     fail Mistake { message: "separate the entries with commas or tabs." }
   }
@@ -61,6 +65,15 @@ fn split(line: Str) -> List<Text> {
 fn entries_in(line: Str, separator: csv.Separator) -> List<Text>? {
   rows = csv.rows(line, separator) catch _ { return none }
   rows.flatten().map(cell => tidy(cell))
+}
+
+// A tab that nobody can see would turn a whole line of entries into one name.
+fn has_stray_tab(line: Str) -> Bool {
+  if not line.has('\t') { return false }
+
+  // Quotes that suit the commas are wrong for the tab, and it's still the tab that's at fault.
+  cells = entries_in(line, '\t') else line.split('\t').list().map(cell => tidy(cell))
+  (cells[0].has(',') or cells[0].has(';')) and cells[1..].all(cell => cell.is_empty())
 }
 
 // If all four entries are there, a semicolon is part of a name.

@@ -134,6 +134,19 @@ test "a line that's separated by semicolons is refused, but a name can have one"
   expect parse("Ann\tSmith; Jones")[0].employer == "Smith; Jones"
 }
 
+test "a line with a tab is refused if all that it has is one entry with a comma or a semicolon" {
+  line = each(
+    "Ann,Acme,0,900\t",
+    "Ann;Acme\t \t\t\t\t",
+    "Lee, Ann\t\t\t",
+    "\"Lee, Ann\"\t\"\"",
+    "Ann,\"Acme, Inc.\",0,900\t",
+    "Name,Employer,Hours,Dollars\t",
+  )
+  expect complaint("{line}\nBob") == "Line 1: separate the entries with commas or tabs, not both."
+  expect complaint("Lee, Ann\t\t0\nBob\t") == "none"
+}
+
 table Column | title: Str {
   person     | "Name"
   company    | "Employer"
