@@ -77,7 +77,8 @@ These fill in what the brief leaves open.
 - A list's first line is taken for headings if it has no number, and one of its entries is one of
   those four words. The third heading only has to have the word "hours" in it, as "Hours worked" does.
   That alone marks the line as headings, unless its third or fourth entry has a digit, as "10 hours"
-  does. Any other first line is read as a founder.
+  does. Any other first line is read as a founder. After headings, the message ends "The first
+  line was taken for headings.", and is shown even if the founders stay the same.
 - A list is refused for headings in another order, a dollar sign in the hours, or an amount with cents
   or a leading zero. A line of fewer than four entries is refused if its employer is a number, or if
   it has a semicolon and no tab. A line that has a tab is refused if only its first entry is filled, and

@@ -31,7 +31,7 @@ pub fn quartet() -> Plan {
 // The founders in this list, weighted by money alone.
 pub fn by_money(list: Str, majority: Majority = :more_than_half, head_count: Heads = 0) -> Plan {
   rules = Rules { ..quartet().rules, majority, head_count }
-  Plan { ..quartet(), roster: roster_text.parse(list), rules }
+  Plan { ..quartet(), roster: roster_text.parse(list).people, rules }
 }
 
 pub const whole_box = "Use whole votes"

@@ -2,7 +2,7 @@ import ./model
 import ./roster_text
 
 fn listed(list: Str) -> List<Text> {
-  LineUps(roster_text.parse(list)).all.map(line_up => line_up.together.join(""))
+  LineUps(roster_text.parse(list).people).all.map(line_up => line_up.together.join(""))
 }
 
 test "fewer blocs come first, and then the switches' order" {

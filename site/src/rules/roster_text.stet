@@ -5,6 +5,9 @@ import ./founders { Dollars, Founder, Hours, Roster, tidy }
 
 pub data Mistake { message: Text }
 
+// A founder can look like headings, so whoever pasted the list has to be told if it had any.
+pub data Listing { people: Roster, has_headings: Bool }
+
 pub fn write(people: [Founder]) -> Text {
   var out = csv.Writer.for_programs(',', line_ending: :lf)
   for person in people {
@@ -16,29 +19,38 @@ pub fn write(people: [Founder]) -> Text {
 }
 
 // Each line has a name, and may go on to an employer, hours and dollars. The first may be headings.
-pub fn parse(text: Str) -> Roster {
-  var people = List<Founder>(), is_first = true
+pub fn parse(text: Str) -> Listing {
+  // No line is dropped unreported.
+  claim if succeeds {
+    result.people.size + Int(result.has_headings)
+      == founders.without_invisibles(text).lines().count(line => not line.is_blank())
+  }
+
+  var people = List<Founder>(), has_headings = false
 
   // An invisible character would spoil a blank line, or the quotes round an entry.
   visible = founders.without_invisibles(text)
-  for at, line in visible.lines() {
+  lines = visible.lines()
+  for at, line in lines {
+    invariant people.size + Int(has_headings) == lines[..at].count(done => not done.is_blank())
+
     if line.is_blank() { continue }
     {
       cells = split(line)
+      is_first = people.is_empty() and not has_headings
       if is_first and are_headings(cells) {
         check_order(cells)
+        has_headings = true
       } else {
         people.push(read_founder(cells))
       }
     } catch mistake {
       fail Mistake { message: "Line {at + 1}: {mistake.message}" }
     }
-
-    is_first = false
   }
 
   if founders.problem_with(people) is some(message) { fail Mistake { message } }
-  people
+  Listing { people, has_headings }
 }
 
 fn split(line: Str) -> List<Text> {

@@ -3,13 +3,13 @@ import ./example
 test "a roster reads back as it was written" {
   people = example.start().roster
     + [Founder { name: `Al "Jr", PhD`, employer: "A, B & Co", hours: 0, dollars: 7 }]
-  expect parse(write(people)) == people
+  expect parse(write(people)).people == people
 }
 
 test "a spreadsheet's rows can be pasted, and a name is enough" {
   expect parse(
     "Name\tEmployer\tHours\tDollars\r\nAnn\tAcme\t1,200\t$40,000\r\n\r\n Bob \r\nCal, Acme, 5"
-  )
+  ).people
     == [
       Founder { name: "Ann", employer: "Acme", hours: 1200, dollars: 40_000 },
       Founder { name: "Bob", hours: 0, dollars: 0 },
@@ -69,7 +69,7 @@ test "any roster reads back with the same amounts, and with its names as they lo
     })
   }
 
-  if not people.is_empty() { expect parse(write(people)) == as_seen }
+  if not people.is_empty() { expect parse(write(people)).people == as_seen }
 }
 
 const unseen: List<Text> = ["\u{AD}", "\u{200B}", "\u{200E}", "\u{200F}", "\u{2060}", "\u{FEFF}"]
@@ -84,26 +84,26 @@ test "invisible characters make no difference to a list, wherever they are" (
     pieces.insert(place % (pieces.size + 1), unseen[mark % unseen.size])
   }
 
-  expect parse(pieces.join("")) == [
+  expect parse(pieces.join("")).people == [
     Founder { name: "Lee, Ann", employer: "Red Hat", hours: 10, dollars: 5 },
     Founder { name: "Zo\u{200C}ë 👩\u{200D}💻", hours: 0, dollars: 0 },
   ]
 }
 
 test "a row of headings isn't a founder, however few columns it has" {
-  expect parse("Name\tEmployer\nAnn\tAcme")
+  expect parse("Name\tEmployer\nAnn\tAcme").people
     == [Founder { name: "Ann", employer: "Acme", hours: 0, dollars: 0 }]
-  expect parse("\nName\nAnn") == [Founder { name: "Ann", hours: 0, dollars: 0 }]
-  expect parse("Who,Company,Hours,Given\nAnn").size == 1
+  expect parse("\nName\nAnn").people == [Founder { name: "Ann", hours: 0, dollars: 0 }]
+  expect parse("Who,Company,Hours,Given\nAnn").people.size == 1
 }
 
 test "a founder isn't dropped as a row of headings" {
   expect complaint("Ann\nBob,Acme,hours") == "Line 2: “hours” isn’t a whole number."
   expect complaint("Bob,Acme,hours,500\nAnn") == "Line 1: “hours” isn’t a whole number."
-  expect parse("Name,Employer,0,0").size == 1
+  expect parse("Name,Employer,0,0").people.size == 1
   expect complaint("Bob,Acme,10 hours\nAnn") == "Line 1: “10 hours” isn’t a whole number."
   expect complaint("Bob,Acme,ten hours,$4k\nAnn") == "Line 1: “ten hours” isn’t a whole number."
-  expect parse("Bob,After Hours\nAnn").size == 2
+  expect parse("Bob,After Hours\nAnn").people.size == 2
 }
 
 test "an entry that's plainly in the wrong column is refused" {
@@ -118,7 +118,7 @@ test "an entry that's plainly in the wrong column is refused" {
 
 test "a spreadsheet's longer headings and its amounts with no cents are read" {
   titles = "Name\tEmployer\tHours worked\tDollars given"
-  expect parse("{titles}\nAnn\tAcme\t1,200.00\t$4,000.00")
+  expect parse("{titles}\nAnn\tAcme\t1,200.00\t$4,000.00").people
     == [Founder { name: "Ann", employer: "Acme", hours: 1200, dollars: 4000 }]
   expect complaint("{titles}\nAnn\tAcme\t1,200.00\t$4,000.50")
     == "Line 2: “$4,000.50” isn’t a whole number."
@@ -129,9 +129,9 @@ test "a spreadsheet's longer headings and its amounts with no cents are read" {
 test "a line that's separated by semicolons is refused, but a name can have one" {
   expect complaint("Ann,Acme,10,400\nBob;Acme;20;100")
     == "Line 2: separate the entries with commas or tabs."
-  expect parse("Ann,Smith; Jones,10,400")
+  expect parse("Ann,Smith; Jones,10,400").people
     == [Founder { name: "Ann", employer: "Smith; Jones", hours: 10, dollars: 400 }]
-  expect parse("Ann\tSmith; Jones")[0].employer == "Smith; Jones"
+  expect parse("Ann\tSmith; Jones").people[0].employer == "Smith; Jones"
 }
 
 test "a line with a tab is refused if all that it has is one entry with a comma or a semicolon" {
@@ -195,7 +195,7 @@ test "a spreadsheet's columns are read rightly or refused, whichever of them it 
   }
 
   if Column.all[..columns.size] == columns {
-    expect parse(lines.join("\n")) == people
+    expect parse(lines.join("\n")).people == people
   } else {
     expect parse(lines.join("\n")) fails Mistake { .. }
   }
@@ -248,7 +248,8 @@ test "however a spreadsheet is titled, formatted and saved, it's read rightly or
       expect complaint(line) == "Line 1: separate the entries with commas or tabs."
     }
   } else {
-    expect parse(lines.join("\n")) == people and parse(lines[1..].join("\n")) == people
+    expect parse(lines.join("\n")).people == people
+      and parse(lines[1..].join("\n")).people == people
   }
 }
 
@@ -290,5 +291,5 @@ test "blanks round a line never change who's in a list, though they may have it 
   }
 
   found = parse(lines.join("\n")) catch _ { return }
-  expect found == people
+  expect found.people == people
 }

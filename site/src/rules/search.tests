@@ -46,7 +46,7 @@ test "a head count gives Fay a say against two blocs" {
 
 test "a head count that's more than there are people is measured from its own number" {
   var asked = from_example(Requirements {})
-  asked.roster = roster_text.parse("Ann\nBob\nCal\nDot")
+  asked.roster = roster_text.parse("Ann\nBob\nCal\nDot").people
   asked.present.head_count = 7
   expect answer(asked) == "10/45/45, two thirds, 3"
   expect answer(Question { ..asked, kept: Kept { head_count: true } }) == "none"
@@ -61,7 +61,7 @@ test "searches for fourteen founders" {
   set_time_limit(120s)
   (has_employers, limit, expected) =
     each((true, 20, "10/45/45, two thirds, 11"), (true, 14, "none"), (false, 7, "none"))
-  roster = roster_text.parse(seven_pairs(has_employers))
+  roster = roster_text.parse(seven_pairs(has_employers)).people
   expect answer(Question { ..from_example(up_to(limit)), roster }) == expected
 }
 

@@ -19,7 +19,7 @@ test "a verdict is the model's" (seed: u64, size: People, required: Requirements
 fn by_money(list: Str, limit: Limit) -> List<Text> {
   blend = Blend { equal: 0, work: 0, money: 100 }
   rules = Rules { blend, majority: :more_than_half, head_count: 0 }
-  group = Group { people: roster_text.parse(list), rules, together: [] }
+  group = Group { people: roster_text.parse(list).people, rules, together: [] }
   lines(group, Requirements { power_limit: true, limit })
 }
 

@@ -157,7 +157,7 @@ test "the sentences and the slider give the head count that's held, as founders 
 test "a charter says why a lighter bloc has a veto and a heavier person hasn't" {
   var start = quartet()
   start.roster =
-    roster_text.parse("Ann,,0,35\nB,Acme,0,10\nC,Acme,0,10\nD,Acme,0,10\nE,,0,5\nF,,0,5")
+    roster_text.parse("Ann,,0,35\nB,Acme,0,10\nC,Acme,0,10\nD,Acme,0,10\nE,,0,5\nF,,0,5").people
   start.rules.head_count = 4
   tab = open_with(start)
   save_as(tab, "Four heads")

@@ -78,7 +78,8 @@ test "the page explains a bloc that a head count lifts above a heavier person" {
 
 test "a lifted bloc is explained even if it's lighter by too little to show" {
   var start = quartet()
-  start.roster = roster_text.parse("Ann,,0,5001\nBob,Acme,0,2500\nCal,Acme,0,2500\nDot,,0,1000")
+  start.roster =
+    roster_text.parse("Ann,,0,5001\nBob,Acme,0,2500\nCal,Acme,0,2500\nDot,,0,1000").people
   start.together = ["Acme"]
   start.rules.head_count = 3
   tab = open_with(start)
@@ -124,8 +125,9 @@ test "as a heavier voter pulls away from a bloc, the note blames rounding just w
 
 test "every lifted bloc is explained, and none is without a head count" {
   var start = quartet()
-  start.roster =
-    roster_text.parse("Ann,,0,40\nB,Bolt,0,16\nC,Bolt,0,16\nD,Acme,0,9\nE,Acme,0,9\nF,Acme,0,10")
+  start.roster = roster_text.parse(
+    "Ann,,0,40\nB,Bolt,0,16\nC,Bolt,0,16\nD,Acme,0,9\nE,Acme,0,9\nF,Acme,0,10"
+  ).people
   start.together = ["Acme", "Bolt"]
   start.rules.head_count = 5
   tab = open_with(start)

@@ -1,5 +1,6 @@
 // The dialog that replaces the whole roster with a typed or pasted list.
 import widgets/dialog { AlertDialog }
+import widgets/toasts
 import ../rules/roster_text
 import ../state
 
@@ -11,7 +12,7 @@ pub view ListForm(on.close) {
   var known = state.roster
 
   fn submit() {
-    people = roster_text.parse(@text) catch mistake {
+    listing = roster_text.parse(@text) catch mistake {
       @problem = mistake.message
       return
     }
@@ -23,7 +24,12 @@ pub view ListForm(on.close) {
       return
     }
 
-    state.set_roster(people, "Replaced the founders.")
+    note = if listing.has_headings { " The first line was taken for headings." } else { "" }
+    message = "Replaced the founders.{note}"
+
+    // With no change there's no offer of Undo to carry the note, and that line may be a newcomer.
+    if listing.has_headings and listing.people == state.roster { toasts.show(message) }
+    state.set_roster(listing.people, message)
     on.close()
   }
 

@@ -35,6 +35,15 @@ test "the message says when the first line was taken for headings" {
   expect messages(tab) == [if first.is_empty() { "Replaced the founders." } else { with_headings }]
 }
 
+test "it says so even if the founders stay the same, and an earlier Undo is still offered" {
+  tab = open_with(by_money("Ann\nCal\nDot"))
+  tab.click("Remove Dot")
+  paste_list(tab, "Bob,Acme,ten hours\nAnn\nCal")
+  expect messages(tab) == [with_headings, "Removed Dot."]
+  tab.click("Undo")
+  expect tab.texts(css("#founders td:first-child")) == ["Ann", "Cal", "Dot"]
+}
+
 const first_lines: List<Text> = [
   "Bob",
   "Name",
@@ -54,7 +63,6 @@ test "every line of a list is a founder, or the page says why not, even if nothi
   tab = open_with(if each(false, true) { quartet() } else { by_money("Ann\nCal") })
   paste_list(tab, "{first_lines[each(0..first_lines.size)]}\nAnn\nCal")
   if tab.count(css("dialog .alert")) == 0 {
-    expect tab.count(css("#founders tbody tr")) + messages(tab).count(it => it == with_headings)
-      == 3
+    expect tab.count(css(".ribbons .name")) + messages(tab).count(it => it == with_headings) == 3
   }
 }
