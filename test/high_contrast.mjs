@@ -43,6 +43,65 @@ async function checkExample(tab, scheme) {
   expectEqual(`${scheme}, the name that can be read`, contrast(chosen.colors) >= 4.5 && chosen.text, "Halcyon");
 }
 
+// A mark is anything that has a color and no words, so one that's added later is checked too.
+function findMarks() {
+  window.marks = [...document.querySelectorAll("main *")].filter(element =>
+    !element.textContent && !element.matches("input") && Math.min(element.offsetWidth, element.offsetHeight) >= 2
+      && getComputedStyle(element).backgroundColor !== "rgba(0, 0, 0, 0)");
+}
+
+// Each mark's panel, its color, and the color that the panel has round it.
+function readMarks() {
+  return marks.map(mark => {
+    const panel = mark.closest(".panel");
+    const { x, y } = panel.getBoundingClientRect();
+    const paper = colorsIn({ x: x + 4, y: y + 20, width: 1, height: 1 })[0];
+    return { name: `#${panel.id} .${mark.classList[0] ?? mark.tagName}`, panel: panel.id, color: colorOf(mark), paper };
+  });
+}
+
+function readWords() {
+  const walker = document.createTreeWalker(document.querySelector(".page"), NodeFilter.SHOW_TEXT), found = [];
+  while (walker.nextNode()) {
+    const { data: text, parentElement } = walker.currentNode, range = document.createRange();
+    range.selectNode(walker.currentNode);
+    const [box] = range.getClientRects();
+    if (box && /\w\w/.test(text) && !parentElement.closest(".sr-only, :disabled")) {
+      found.push({ text, colors: [...new Set(colorsIn(box).map(String))].map(it => it.split(",")) });
+    }
+  }
+
+  return found;
+}
+
+const differ = (one, other) => one.some((part, at) => Math.abs(part - other[at]) > 24);
+
+// Whatever can be told apart in ordinary colors still can be, and every word can be read.
+async function checkWholePage(tab, scheme) {
+  await tab.look(scheme, false);
+  await tab.run(findMarks);
+  const ordinary = await tab.run(readMarks);
+  await tab.look(scheme, true);
+  const forced = await tab.run(readMarks);
+  const isLost = (mark, at) => differ(mark.color, mark.paper) && !differ(forced[at].color, forced[at].paper)
+    || ordinary.some((other, there) =>
+      other.panel === mark.panel && differ(mark.color, other.color) && !differ(forced[at].color, forced[there].color));
+  expectEqual(`${scheme}, there are marks to check`, ordinary.length > 150, true);
+  expectEqual(`${scheme}, the marks that are lost`, [...new Set(ordinary.filter(isLost).map(mark => mark.name))], []);
+
+  const faint = (await tab.run(readWords)).filter(words => contrast(words.colors) < 4.5);
+  expectEqual(`${scheme}, the words that are faint`, faint.map(words => words.text), []);
+}
+
+// Makes a bloc, picks another employer, and has the trial vote fail.
+function useThePage() {
+  for (const target of [".bloc input", ".choices button", ".vote"]) document.querySelector(target).click();
+}
+
 await withTab(async tab => {
-  for (const scheme of ["light", "dark"]) await checkExample(tab, scheme);
+  const schemes = ["light", "dark"];
+  for (const scheme of schemes) await checkExample(tab, scheme);
+  for (const scheme of schemes) await checkWholePage(tab, scheme);
+  await tab.run(useThePage);
+  for (const scheme of schemes) await checkWholePage(tab, scheme);
 });
