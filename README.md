@@ -95,6 +95,8 @@ These fill in what the brief leaves open.
 - Undo lasts for ten seconds, or until the plan changes in any tab, or its message or the page is
   closed. After that, a deletion is final. Whatever leaves the plan as it was leaves the offer as it
   was, and makes none of its own. The order in which blocs were switched on is no part of the plan.
+- In high contrast, the chart's strips and the chosen employer take the system's colors. The bars of
+  power, the meters, the map, the ribbons and the swatches keep the page's own.
 - A browser that's killed may lose its last saves: seconds' worth when tried, and up to a minute by
   Stet's guide.
 

@@ -76,3 +76,10 @@ main > aside { grid-area: 1 / 1 / span 7; }
   main { grid-template-columns: minmax(0, 1fr); }
   main > *, main > aside { grid-area: auto; }
 }
+
+/* Forced colors wipe out backgrounds. One that means something keeps its color, here and in the views'
+   own sheets, and gets an edge in case that's close to the person's own. */
+@media (forced-colors: active) {
+  .swatch { forced-color-adjust: none; outline: 1px solid CanvasText; }
+  .choices [aria-pressed=true] { background: Highlight; color: HighlightText; }
+}

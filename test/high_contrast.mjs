@@ -50,13 +50,15 @@ function findMarks() {
       && getComputedStyle(element).backgroundColor !== "rgba(0, 0, 0, 0)");
 }
 
-// Each mark's panel, its color, and the color that the panel has round it.
+// Each mark's panel and color, and the color round it. A border shows even if those two are alike.
 function readMarks() {
   return marks.map(mark => {
     const panel = mark.closest(".panel");
     const { x, y } = panel.getBoundingClientRect();
     const paper = colorsIn({ x: x + 4, y: y + 20, width: 1, height: 1 })[0];
-    return { name: `#${panel.id} .${mark.classList[0] ?? mark.tagName}`, panel: panel.id, color: colorOf(mark), paper };
+    const name = `#${panel.id} .${mark.classList[0] ?? mark.tagName}`;
+    const hasBorder = getComputedStyle(mark).borderTopWidth !== "0px";
+    return { name, panel: panel.id, color: colorOf(mark), paper, hasBorder };
   });
 }
 
@@ -83,7 +85,8 @@ async function checkWholePage(tab, scheme) {
   const ordinary = await tab.run(readMarks);
   await tab.look(scheme, true);
   const forced = await tab.run(readMarks);
-  const isLost = (mark, at) => differ(mark.color, mark.paper) && !differ(forced[at].color, forced[at].paper)
+  const shows = mark => mark.hasBorder || differ(mark.color, mark.paper);
+  const isLost = (mark, at) => shows(mark) && !shows(forced[at])
     || ordinary.some((other, there) =>
       other.panel === mark.panel && differ(mark.color, other.color) && !differ(forced[at].color, forced[there].color));
   expectEqual(`${scheme}, there are marks to check`, ordinary.length > 150, true);

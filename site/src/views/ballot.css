@@ -31,3 +31,7 @@ p { margin: 0; }
 .vote small { font-weight: 400; }
 .vote.tips { box-shadow: 0 0 0 2px var(--decides); }
 .tips small { color: var(--decides); font-weight: 700; }
+
+@media (forced-colors: active) {
+  .track { forced-color-adjust: none; outline: 1px solid CanvasText; }
+}

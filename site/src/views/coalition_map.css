@@ -34,3 +34,7 @@ path { fill: var(--tone); }
   pointer-events: none;
   transition: left var(--glide), top var(--glide);
 }
+
+@media (forced-colors: active) {
+  .squares { forced-color-adjust: none; outline: 1px solid CanvasText; }
+}

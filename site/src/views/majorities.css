@@ -29,3 +29,8 @@ path.odd { fill-opacity: 0.6; }
 .names { grid-area: 1 / 2; position: relative; }
 .names span { position: absolute; max-width: 100%; translate: 0 -50%; overflow: hidden; text-overflow: ellipsis; white-space: nowrap; }
 .strip-names { grid-area: 2 / 2; display: grid; padding-top: 0.4rem; font-weight: 600; line-height: var(--strip); }
+
+@media (forced-colors: active) {
+  .has-veto { background: Highlight; }
+  .wasteful { background: CanvasText; }
+}

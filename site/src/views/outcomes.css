@@ -12,3 +12,7 @@ dl { display: grid; grid-template-columns: 3rem 1fr; gap: 0.1rem 0.5rem; margin:
 dt, dd { margin: 0; font-size: inherit; font-weight: 400; overflow-wrap: anywhere; }
 .alarming { color: var(--veto); font-weight: 600; }
 .lift { color: var(--muted-foreground); overflow-wrap: anywhere; }
+
+@media (forced-colors: active) {
+  .power-bar { forced-color-adjust: none; outline: 1px solid CanvasText; }
+}

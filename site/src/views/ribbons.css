@@ -40,3 +40,7 @@ path { fill: var(--tone); fill-opacity: 0.45; pointer-events: auto; transition: 
   .ribbons { --left: 7.5rem; --right: 8.25rem; }
   .label { gap: 0.25rem; padding-inline: 0.3rem; font-size: 0.8rem; }
 }
+
+@media (forced-colors: active) {
+  .end { forced-color-adjust: none; }
+}
