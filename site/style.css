@@ -45,6 +45,9 @@ body { background: var(--paper); }
 :is(#search .row > *, .breach button):active { position: relative; }
 :is(#search .row > *, .breach button):active::after { content: ""; position: absolute; inset: -8rem 0; }
 
+/* A link's message can name any number of charters, and mustn't push Undo off the screen. */
+.toast > span { max-height: 40dvh; overflow-y: auto; overflow-wrap: anywhere; }
+
 .mark {
   padding: 0 0.45rem;
   border: 1px dashed currentColor;

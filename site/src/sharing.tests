@@ -2,7 +2,7 @@ import test_tabs { BrowserTab, css, open_tab }
 import ./helpers {
   link_from, open_with, quartet, readings, ribbon_labels, save_as, saved_names, ticked, whole_box,
 }
-import ./rules/charter { Majority }
+import ./rules/charter { Charter, Majority, Rules }
 
 with test_tabs
 
@@ -95,6 +95,22 @@ test "the message gives each numbered charter, even one that was there, unless n
   ann.click("Dismiss")
   send(bob, ann)
   expect ann.count(css(".toast")) == 0 and drafts(ann).size == 4
+}
+
+test "Undo stays on a phone's screen, however many charters are numbered and however long they are" {
+  names = List.filled_by(30, at => "{"W".repeat(38)}{at}")
+  plans = [1, 2].map(head_count => Plan {
+    ..quartet(),
+    charters: names.map(name => Charter { name, rules: Rules { ..quartet().rules, head_count } }),
+  })
+
+  tab = open_with(plans[0])
+  tab.resize(390, 800)
+  send(open_with(plans[1], browser: "friend"), tab)
+  undo = tab.bounding_box("Undo")
+  expect undo.x + undo.width <= 390.0 and 0.0 <= undo.y <= 800.0 - undo.height
+  expect tab.has_text(css(".toast"), "Its “{names[29]}” is your “{names[29]} (2)”.")
+  expect not tab.overflows_horizontally(css(".toast > span"))
 }
 
 test "a link asks first even if only the rules or the founders were changed" {
