@@ -7,7 +7,7 @@ they have on paper. It has no server, and keeps everything in the browser.
 It's written in Stet, whose pages are experimental. It has only been tried in Chromium.
 
     stet run --watch    # serves it at http://127.0.0.1:8080 (needs Node 22.15 or later)
-    stet test           # some of the tests need Chromium
+    stet test --scripts # the script and some of the tests need Chromium
     stet prove
     stet release        # writes the site to site/dist
 
@@ -99,6 +99,17 @@ These fill in what the brief leaves open.
   power, the meters, the map, the ribbons and the swatches keep the page's own.
 - A browser that's killed may lose its last saves: seconds' worth when tried, and up to a minute by
   Stet's guide.
+
+### Limits
+
+- Employers that are spelled differently are different, as "O’Reilly" and "O'Reilly" are, or "Işık" and
+  "IŞIK". Nothing warns of it, and their people form no bloc in any verdict.
+- A "Total" row in a list is a founder, and a fourth column is always dollars, whatever its heading.
+- Only commas and tabs part a list's entries, so `Ann|Acme` is one name. In a line that has a tab, only
+  tabs do, so `Acme,0,900` after a name and a tab is one employer.
+- Quotes go round a whole entry. `Robert "Bob" Lee` is refused, and has to be `"Robert ""Bob"" Lee"`.
+- Undo has one step.
+- A link replaces a save that can't be read, without asking.
 
 ### Whole votes
 
@@ -218,6 +229,11 @@ Saved work:
 - **Opening a link loses no charter.** Your own are unchanged, each shared one is there with its
   rules and its name, perhaps numbered, and none is made up. If your whole plan is still the example,
   only the shared ones are left (plan.stet).
+- **A link's name that was free means the same rules to both people,** unless the link itself gives it to
+  two sets of rules. A shared charter whose name you give to other rules is picked out for the message,
+  with a name that has its rules in your plan (plan.stet).
+- **A list that's accepted has a founder for each line that isn't blank,** or one fewer if it's found to
+  have headings (roster_text.stet). What each line is read as, and the message, are only tested.
 - **Saving a charter** replaces one of the same name if there is one, and touches no other. Changing
   the founders leaves the charters and the rules alone (plan.stet).
 - **Editing a founder** never adds a person or overwrites anyone else. It's refused if that founder
@@ -257,10 +273,15 @@ these is refused.
 - What ticks and unticks "Use whole votes", and the votes in "Try a vote".
 - Rule 10, beyond the weights being the exact ones and the rules' sentence having nothing added.
 - That the advice and the chart's notes join neighboring majorities into one range.
-- That numbering a shared charter comes to an end, that it never gives two charters one name, and
-  that opening a link twice adds nothing more.
-- That a link asks before it replaces your founders and rules, and that a shared charter is only
-  numbered when its name is taken.
+- That numbering a shared charter comes to an end, takes the lowest number and never gives two charters
+  one name, and that opening a link twice, or passing links back and forth, stops adding charters.
+- That a link asks before it replaces your founders and rules, and that its message names just the
+  numbered charters, in the link's order.
+- Rule 11, by swiping from every control with an emulated finger. Catching a gliding page was only tried
+  by hand, also emulated. No real phone and no pen was tried.
+- Rule 12, by runs of presses in two tabs.
+- High contrast, by test/high_contrast.mjs, which compares the page's pixels in ordinary colors and in
+  Chromium's two forced palettes.
 - The forms, pasted lists, the blocs' switches, saving, deleting, Undo, and writing and reading links.
 
 rules/model.tests is a plain model that shares no arithmetic with the code. Generated groups of one
