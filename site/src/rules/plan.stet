@@ -116,17 +116,10 @@ pub fn Plan.adopt(edit self, shared: Plan) -> List<Renaming> {
     }
 
     invariant every done in shared.charters[at..] {
-      any kept in @charters { stands_for(kept, done) }
-    }
-
-    invariant every done in shared.charters[at..] {
-      if names_other_rules(own, done) { is_reported(done, renamings, @charters) }
-    }
-
-    invariant every done in shared.charters[at..] {
       if is_undisputed(done, own, shared.charters) { names_its_rules(@charters, done) }
     }
 
+    // The charters that were added so far leave a taken name taken, and a free one free.
     spec before = @charters
     spec reported = renamings
     prove if names_other_rules(own, theirs) { names_other_rules(before, theirs) }
@@ -136,6 +129,7 @@ pub fn Plan.adopt(edit self, shared: Plan) -> List<Renaming> {
       prove is_reported(theirs, renamings, @charters)
     }
 
+    // Those that were reported before still are.
     prove every renamed in reported { renamings.has(renamed) }
     prove every done in shared.charters {
       if is_reported(done, reported, before) { is_reported(done, renamings, @charters) }
