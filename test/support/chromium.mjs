@@ -6,7 +6,7 @@ import http from "node:http";
 import os from "node:os";
 import path from "node:path";
 
-const { SITE, PORT, CHROME, CHROME_PATH } = process.env;
+const { SITE, CHROME, CHROME_PATH } = process.env;
 
 function serveSite() {
   return http.createServer((request, response) => {
@@ -14,7 +14,7 @@ function serveSite() {
     if (!fs.existsSync(file)) return response.writeHead(404).end();
     response.writeHead(200, { "content-type": file.endsWith(".js") ? "text/javascript" : "text/html" });
     response.end(fs.readFileSync(file));
-  }).listen(PORT, "127.0.0.1");
+  }).listen(0, "127.0.0.1");
 }
 
 // Returns a function that sends a DevTools command, and gives its answer.
@@ -57,6 +57,7 @@ async function keepPicture(base64) {
 // Calls `steps` with a tab that has the example, in a window that's tall enough for all of it.
 export async function withTab(steps) {
   const server = serveSite();
+  await once(server, "listening");
   const profile = fs.mkdtempSync(path.join(os.tmpdir(), "chromium-"));
   const chromium = spawn(
     CHROME_PATH || CHROME || "chromium",
@@ -89,7 +90,7 @@ export async function withTab(steps) {
     }
 
     await send("Emulation.setDeviceMetricsOverride", { width: 1280, height: 5000, deviceScaleFactor: 1, mobile: false });
-    await send("Page.navigate", { url: `http://127.0.0.1:${PORT}/` });
+    await send("Page.navigate", { url: `http://127.0.0.1:${server.address().port}/` });
     await run(settle);
     await steps({ run, look });
   } finally {
