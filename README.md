@@ -103,7 +103,7 @@ These fill in what the brief leaves open.
 ### Limits
 
 - Employers that are spelled differently are different, as "O’Reilly" and "O'Reilly" are, or "Işık" and
-  "IŞIK". Nothing warns of it, and their people form no bloc in any verdict.
+  "IŞIK". Nothing warns of it, and no verdict tries the two as one bloc.
 - A "Total" row in a list is a founder, and a fourth column is always dollars, whatever its heading.
 - Only commas and tabs part a list's entries, so `Ann|Acme` is one name. In a line that has a tab, only
   tabs do, so `Acme,0,900` after a name and a tab is one employer.
