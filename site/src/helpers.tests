@@ -51,6 +51,10 @@ pub fn open_with(start: Plan, browser: Str = "tab") -> BrowserTab {
   tab
 }
 
+pub fn stored_plan(tab: BrowserTab) -> Plan {
+  json.decode<Plan>(tab.stored(:local, "plan") else panic("nothing is saved"))
+}
+
 pub fn open_on_touch_screen(width: Int = 390) -> BrowserTab {
   tab = test_tabs.open_blank_tab()
   tab.add_touch_screen()
@@ -85,6 +89,24 @@ pub fn readings(tab: BrowserTab) -> List<Text> { tab.texts(css(".slider strong")
 pub const example_readings: List<Text> = ["10%", "45%", "45%", "two thirds", "none"]
 
 pub fn saved_names(tab: BrowserTab) -> List<Text> { tab.texts(css(".saved h3 .title")) }
+
+pub fn set_majority(tab: BrowserTab, majority: Majority) {
+  tab.type("Majority of the weight", "{majority.position()}")
+}
+
+// The selector of the chart's column for this majority.
+pub fn column_at(majority: Majority) -> Text { ".stop:nth-child({majority.position() + 1})" }
+
+pub fn start_over(tab: BrowserTab) {
+  tab.click("Start over")
+  tab.click("Use the example")
+}
+
+// The founder's form has to be open. Leaving the field closes its suggestions.
+pub fn type_employer(tab: BrowserTab, employer: Str) {
+  tab.type(css("dialog [role=combobox]"), employer)
+  tab.press("tab")
+}
 
 pub fn switch_vote(tab: BrowserTab, name: Str) { tab.click(css(".vote .name", text: name)) }
 

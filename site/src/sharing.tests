@@ -1,8 +1,9 @@
 import test_tabs { BrowserTab, css, open_tab }
 import ./helpers {
-  link_from, open_with, quartet, readings, ribbon_labels, save_as, saved_names, ticked, whole_box,
+  link_from, open_with, quartet, readings, ribbon_labels, save_as, saved_names, set_majority,
+  start_over, ticked, whole_box,
 }
-import ./rules/charter { Charter, Majority, Rules }
+import ./rules/charter { Charter, Rules }
 
 with test_tabs
 
@@ -44,7 +45,7 @@ test "a link asks before it replaces someone's work, and keeps their charters" {
 fn drafter(browser: Str, drafts: [(Text, Int)]) -> BrowserTab {
   tab = open_tab("/", browser: browser)
   for (name, percent) in drafts {
-    tab.type("Majority of the weight", "{Majority.at_least(percent).position()}")
+    set_majority(tab, :at_least(percent))
     save_as(tab, name)
   }
 
@@ -134,8 +135,7 @@ test "starting over asks first, and can be undone" {
   tab.click("Start over")
   tab.click("Cancel")
   expect ribbon_labels(tab).size == 4
-  tab.click("Start over")
-  tab.click("Use the example")
+  start_over(tab)
   expect ribbon_labels(tab).size == 12
   tab.click("Undo")
   expect ribbon_labels(tab).size == 4

@@ -2,10 +2,10 @@ import json
 import random
 import test_tabs { BrowserTab, css, open_tab, wait }
 import ./helpers {
-  by_money, enter_limit, link_from, open_with, paste_list, readings, save_as, saved_names,
-  two_blocs,
+  by_money, column_at, enter_limit, link_from, open_with, paste_list, readings, save_as,
+  saved_names, set_majority, start_over, stored_plan, two_blocs,
 }
-import ./rules/charter { Charter }
+import ./rules/charter { Charter, Majority }
 import ./rules/plan { Plan }
 
 with test_tabs
@@ -13,7 +13,7 @@ with test_tabs
 // The example, with an unsaved majority of 55%.
 fn open_draft() -> BrowserTab {
   tab = open_tab("/")
-  tab.type("Majority of the weight", "5")
+  set_majority(tab, :at_least(55))
   tab
 }
 
@@ -35,8 +35,7 @@ test "a second press neither shortens Undo's ten seconds nor starts them again" 
   expect not tab.is_visible("Undo")
 }
 
-// Two thirds is the 18th column, and 60% the 11th.
-fn press_column(tab: BrowserTab, number: Int) { tab.click(css(".stop:nth-child({number})")) }
+fn press_column(tab: BrowserTab, majority: Majority) { tab.click(css(column_at(majority))) }
 
 fn save_unchanged(tab: BrowserTab, name: Str) {
   tab.click("Edit {name}")
@@ -48,14 +47,14 @@ test "a deleted charter can be brought back after a press that changes nothing" 
   tab.click("Delete Double majority")
   match each("charter", "column", "founder") {
     "charter" => tab.click("Use First draft")
-    "column" => press_column(tab, 18)
+    "column" => press_column(tab, :two_thirds)
     else => save_unchanged(tab, "Marta")
   }
 
   tab.click("Undo")
   expect saved_names(tab).has("Double majority")
   tab.click("Delete Double majority")
-  press_column(tab, 11)
+  press_column(tab, :at_least(60))
   expect readings(tab)[3] == "60%" and not tab.is_visible("Undo")
 }
 
@@ -104,18 +103,15 @@ fn Press.make(self, tab: BrowserTab) {
   match self {
     :use_charter => click_if_there(tab, "Use Kept")
     :save_charter => save_as(tab, "Kept")
-    :column => press_column(tab, 1)
-    :other_column => press_column(tab, 18)
-    :founder => save_unchanged(tab, saved_plan(tab).roster[0].name)
+    :column => press_column(tab, :more_than_half)
+    :other_column => press_column(tab, :two_thirds)
+    :founder => save_unchanged(tab, plan_as_seen(tab).roster[0].name)
     :list => paste_list(tab, two_blocs)
     :other_list => paste_list(tab, "Ann\nBob")
     :limit => enter_limit(tab, "050")
     :show_me => click_if_there(tab, css("#fair-rules .breach:last-child button"))
     :switch_bloc => click_if_there(tab, "Acme votes together")
-    :start_over => {
-      tab.click("Start over")
-      tab.click("Use the example")
-    }
+    :start_over => start_over(tab)
     :link => {
       shared = Plan { ..start(), together: ["Acme", "Bolt"], charters: [] }
       tab.visit("/#plan={json.encode(shared).percent_encode()}")
@@ -126,9 +122,8 @@ fn Press.make(self, tab: BrowserTab) {
 }
 
 // The plan as a person knows it, with its blocs as their switches show them.
-fn saved_plan(tab: BrowserTab) -> Plan {
-  saved = json.decode<Plan>(tab.stored(:local, "plan") else panic("nothing is saved"))
-  Plan { ..saved, together: tab.texts(css(".bloc:has(:checked) .employer")) }
+fn plan_as_seen(tab: BrowserTab) -> Plan {
+  Plan { ..stored_plan(tab), together: tab.texts(css(".bloc:has(:checked) .employer")) }
 }
 
 // The messages that have an Undo beside them.
@@ -139,13 +134,13 @@ fn offers(tab: BrowserTab) -> List<Text> {
 // Deletes a charter, and makes these presses, each in the same tab or another.
 fn check_undo(presses: [(Press, Bool)]) {
   (tab, other) = (open_with(start()), open_tab("/"))
-  var undone = saved_plan(tab)
+  var undone = plan_as_seen(tab)
   tab.click("Delete Spare")
   expect offers(tab) == ["Deleted “Spare”."]
   for (press, is_elsewhere) in presses {
-    (before, offered) = (saved_plan(tab), offers(tab))
+    (before, offered) = (plan_as_seen(tab), offers(tab))
     press.make(if is_elsewhere { other } else { tab })
-    if saved_plan(tab) == before {
+    if plan_as_seen(tab) == before {
       expect offers(tab) == offered
     } else {
       expect offers(tab).size <= Int(not is_elsewhere)
@@ -156,7 +151,7 @@ fn check_undo(presses: [(Press, Bool)]) {
   // Undo takes back the last change, and nothing else.
   if not offers(tab).is_empty() {
     tab.click("Undo")
-    expect saved_plan(tab) == undone
+    expect plan_as_seen(tab) == undone
   }
 }
 

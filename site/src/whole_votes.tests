@@ -1,9 +1,10 @@
 // Whole votes, where they meet the rest of the page.
 import test_tabs { BrowserTab, css, open_tab, wait }
 import ./helpers {
-  link_from, named, open_in_whole_votes, paste_list, ribbon_labels, save_as, the_four,
-  verdict_lines, whole_box,
+  link_from, named, open_in_whole_votes, paste_list, ribbon_labels, save_as, set_majority,
+  start_over, the_four, verdict_lines, whole_box,
 }
+import ./rules/charter { Majority }
 
 with test_tabs
 
@@ -24,19 +25,20 @@ test "the rules give the majority in whole votes, while the box is ticked" {
 
 test "the majority is the fewest votes that reach it, out of however many there are" {
   (three, eight) = ("Ann\nBob\nCal", "A\nB\nC\nD\nE\nF\nG\nH")
-  (list, step, words, figures) = each(
-    (the_four, 17, "at least two thirds", "67 of 100"),
-    (the_four, 26, "at least 75%", "75 of 100"),
-    (three, 0, "over half", "50 of 99"),
-    (three, 17, "at least two thirds", "66 of 99"),
-    (eight, 0, "over half", "53 of 104"),
-    (eight, 26, "at least 75%", "78 of 104"),
-    ("Ann,,0,392\nBob,,0,344\nCal,,0,250\nDot,,0,10\nEve,,0,4", 0, "over half", "50 of 99"),
-    ("Ann", 51, "at least 100%", "100 of 100"),
+  uneven = "Ann,,0,392\nBob,,0,344\nCal,,0,250\nDot,,0,10\nEve,,0,4"
+  (list, majority, words, figures) = each(
+    (the_four, Majority.two_thirds, "at least two thirds", "67 of 100"),
+    (the_four, Majority.at_least(75), "at least 75%", "75 of 100"),
+    (three, Majority.more_than_half, "over half", "50 of 99"),
+    (three, Majority.two_thirds, "at least two thirds", "66 of 99"),
+    (eight, Majority.more_than_half, "over half", "53 of 104"),
+    (eight, Majority.at_least(75), "at least 75%", "78 of 104"),
+    (uneven, Majority.more_than_half, "over half", "50 of 99"),
+    ("Ann", Majority.at_least(100), "at least 100%", "100 of 100"),
   )
 
   tab = open_in_whole_votes(list)
-  tab.type("Majority of the weight", "{step}")
+  set_majority(tab, majority)
   expect clause(tab)
     == "Weight is 100% money. Passing takes {words} of it. In whole votes, the majority is {figures}."
 }
@@ -100,15 +102,14 @@ test "a charter keeps whole votes, and gives them for today's founders" {
 test "the box outlasts other changes and a reload, travels in a link, and is cleared by starting over" {
   tab = open_in_whole_votes(the_four)
   tab.type("Equal votes", "30")
-  tab.type("Majority of the weight", "5")
+  set_majority(tab, :at_least(55))
   tab.type("Head count", "2")
   tab.click("Acme votes together")
   tab.click("Remove Dot")
   tab.reload()
   expect tab.is_checked(whole_box)
   expect open_tab(link_from(tab), browser: "friend").is_checked(whole_box)
-  tab.click("Start over")
-  tab.click("Use the example")
+  start_over(tab)
   expect not tab.is_checked(whole_box)
   tab.click("Undo")
   expect tab.is_checked(whole_box)

@@ -2,7 +2,7 @@ import ./charter { Blend, Majority }
 import ./game { Heads }
 import ./model { Group, Standing }
 
-const by_money = Blend { equal: 0, work: 0, money: 100 }
+const money_only = Blend { equal: 0, work: 0, money: 100 }
 
 const patron_and_staff: List<Founder> = [
   Founder { name: "Ann", employer: "Acme", hours: 0, dollars: 10 },
@@ -13,7 +13,7 @@ const patron_and_staff: List<Founder> = [
 ]
 
 fn figures(head_count: Heads, together: [Text]) -> List<Text> {
-  rules = Rules { blend: by_money, majority: :more_than_half, head_count }
+  rules = Rules { blend: money_only, majority: :more_than_half, head_count }
   convene(patron_and_staff, rules, together).seats
     .map(seat => "{seat.name} {share.text(seat.weight)} {seat.power.decisive}")
 }
@@ -36,7 +36,7 @@ test "two blocs can form at once, and someone with no colleague keeps their own 
   people = [
     ("Ann", "Acme"), ("Bob", "Bolt"), ("Cal", "Solo"), ("Dot", "BOLT"), ("Eve", "acme"),
   ].map(((name, employer)) => Founder { name, employer, hours: 0, dollars: 0 })
-  rules = Rules { blend: by_money, majority: :more_than_half, head_count: 0 }
+  rules = Rules { blend: money_only, majority: :more_than_half, head_count: 0 }
   seats = convene(people, rules, ["bolt", "Solo", "ACME"]).seats
   expect seats.map(seat => "{seat.name} at {seat.employer}")
     == ["Acme bloc at Acme", "Bolt bloc at Bolt", "Cal at Solo"]
@@ -149,7 +149,7 @@ test "in whole votes, a bloc casts its members' votes and not its own rounded pe
   people = [("Ann", "Acme", 166), ("Bob", "Acme", 166), ("Cal", "Acme", 166), ("Dot", "", 502)].map(
     ((name, employer, dollars)) => Founder { name, employer, hours: 0, dollars }
   )
-  rules = Rules { blend: by_money, majority: :more_than_half, head_count: 0, whole_votes: true }
+  rules = Rules { blend: money_only, majority: :more_than_half, head_count: 0, whole_votes: true }
   of = convene(people, rules, ["Acme"])
   expect of.game.voters.map(voter => voter.weight) == [51, 50] and of.game.weight_needed == 51
   expect of.seats.map(seat => (seat.name, seat.power.passes_alone))
@@ -160,7 +160,7 @@ test "one dollar in fourteen million settles a tie" {
   var people = List.filled_by(14, at => Founder { name: "{at}", hours: 20_000, dollars: 1_000_000 })
   people[0].dollars -= 1
   seats =
-    convene(people, Rules { blend: by_money, majority: :more_than_half, head_count: 0 }, []).seats
+    convene(people, Rules { blend: money_only, majority: :more_than_half, head_count: 0 }, []).seats
 
   // Seven pass a proposal unless the first is among them, so that vote never tips one. Anyone else
   // tips six of the other twelve, alone or with the first: 924 coalitions each way.

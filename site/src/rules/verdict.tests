@@ -16,7 +16,7 @@ test "a verdict is the model's" (seed: u64, size: People, required: Requirements
   expect lines(group, required) == group.verdict(required)
 }
 
-fn by_money(list: Str, limit: Limit) -> List<Text> {
+fn lines_by_money(list: Str, limit: Limit) -> List<Text> {
   blend = Blend { equal: 0, work: 0, money: 100 }
   rules = Rules { blend, majority: :more_than_half, head_count: 0 }
   group = Group { people: roster_text.parse(list).people, rules, together: [] }
@@ -43,7 +43,7 @@ test "the limit is judged before rounding" {
 
 test "each requirement has its own first line-up" {
   // Apart, Ann has half of the power. With Bob she has it all.
-  expect by_money("Bob,Acme,0,1\nAnn,Acme,0,2\nCal,,0,1\nDot,,0,1", limit: 49) == [
+  expect lines_by_money("Bob,Acme,0,1\nAnn,Acme,0,2\nCal,,0,1\nDot,,0,1", limit: 49) == [
     "Fails your requirements in 2 of 2 line-ups.",
     "With Acme together, Acme bloc can block alone.",
     "With Acme together, Cal and Dot have no say.",
@@ -52,7 +52,7 @@ test "each requirement has its own first line-up" {
 }
 
 test "a founder who's alone has a veto and all of the power" {
-  expect by_money("Ann", limit: 99) == [
+  expect lines_by_money("Ann", limit: 99) == [
     "Fails your requirements.",
     "With everyone apart, Ann can block alone.",
     "With everyone apart, Ann has over 99% of the power.",

@@ -1,5 +1,7 @@
 import test_tabs { css, open_tab }
-import ../helpers { open_group, open_with, paste_list, quartet, readings, save_as, saved_names }
+import ../helpers {
+  open_group, open_with, paste_list, quartet, readings, save_as, saved_names, set_majority,
+}
 import ../rules/charter { Blend }
 import ../rules/founders { Founder }
 import ../rules/model
@@ -9,7 +11,7 @@ with test_tabs
 
 test "a saved charter shows what colleagues gain by voting together" {
   tab = open_with(quartet())
-  tab.type("Majority of the weight", "11")
+  set_majority(tab, :at_least(61))
   save_as(tab, "Strict")
   tab.type("Equal votes", "100")
 

@@ -1,5 +1,5 @@
 import test_tabs { css, open_tab }
-import ../helpers { by_money, named, open_with, quartet, readings, ribbon_labels }
+import ../helpers { by_money, named, open_with, quartet, readings, ribbon_labels, set_majority }
 import ../rules/charter { Blend }
 import ../rules/roster_text
 
@@ -16,15 +16,26 @@ test "the blend sets the weights, and always adds up to 100%" {
     == ["Dot 34.0% 41.7%", "Cal 28.0% 25.0%", "Bob 22.0% 25.0%", "Ann 16.0% 8.3%"]
 }
 
+// Other tests name a majority, and leave it to `set_majority` and `column_at` to find its place.
+test "the slider's steps and the chart's columns go up by 1%, with two thirds after 66%" {
+  tab = open_with(quartet())
+  percents = List.filled_by(50, at => "{51 + at}%")
+  for step, reading in ["over half"] + percents[..16] + ["two thirds"] + percents[16..] {
+    tab.type("Majority of the weight", "{step}")
+    expect readings(tab)[3] == reading
+    expect tab.count(css(".stop.chosen:nth-child({step + 1})")) == 1
+  }
+}
+
 test "a higher majority makes vetoes, from just past the weight that the others have" {
   tab = open_with(quartet())
-  tab.type("Majority of the weight", "10")
+  set_majority(tab, :at_least(60))
   expect readings(tab)[3] == "60%" and named(tab) == ["Nobody", "Nobody"]
-  tab.type("Majority of the weight", "11")
+  set_majority(tab, :at_least(61))
   expect named(tab) == ["Ann", "Nobody"]
-  tab.type("Majority of the weight", "17")
+  set_majority(tab, :two_thirds)
   expect readings(tab)[3] == "two thirds"
-  tab.type("Majority of the weight", "41")
+  set_majority(tab, :at_least(90))
   expect readings(tab)[3] == "90%" and named(tab) == ["Ann, Bob and Cal", "Dot"]
 }
 
@@ -146,7 +157,7 @@ test "every lifted bloc is explained, and none is without a head count" {
 test "changes outlast a reload, and two tabs keep each other's" {
   (first, second) = (open_with(quartet()), open_tab("/"))
   first.type("Head count", "2")
-  second.type("Majority of the weight", "26")
+  set_majority(second, :at_least(75))
   first.reload()
   expect readings(first) == ["0%", "0%", "100%", "75%", "2 of 4 people"]
   expect readings(second) == readings(first)

@@ -1,5 +1,5 @@
 import test_tabs { open_tab, role }
-import ../helpers { enter_limit, link_from, require_limit, save_as, ticked }
+import ../helpers { enter_limit, link_from, require_limit, save_as, start_over, ticked }
 
 with test_tabs
 
@@ -46,8 +46,7 @@ test "opening a link replaces the requirements, after asking, and that can be un
 test "starting over brings back the first requirements, and Undo can't erase a later change" {
   tab = open_tab("/")
   require_limit(tab, 40)
-  tab.click("Start over")
-  tab.click("Use the example")
+  start_over(tab)
   expect ticked(tab) == (true, true, false, "50")
   tab.click("Undo")
   expect ticked(tab) == (true, true, true, "40")

@@ -1,5 +1,5 @@
 import test_tabs { css, open_tab }
-import ../helpers { by_money, open_group, open_with, quartet, readings }
+import ../helpers { by_money, column_at, open_group, open_with, quartet, readings }
 import ../rules/charter { Rules, majorities }
 import ../rules/model { Group, Standing }
 import ../wording
@@ -12,7 +12,7 @@ test "the chart says which majorities avoid both a veto and a wasted vote" {
   expect tab.texts(css(".advice"))
     == ["Nobody has a veto and every vote matters with a majority from over half to 60%."]
   expect tab.count(css(".stop .has-veto")) == 41 and tab.count(css(".stop .wasteful")) == 10
-  expect tab.attribute(css(".stop:nth-child(42)"), "data-tip")
+  expect tab.attribute(css(column_at(:at_least(90))), "data-tip")
     == "At 90%. Veto: Ann, Bob and Cal. No say: Dot."
   tab.click("Acme votes together")
   expect tab.texts(css(".advice")) == [
@@ -33,7 +33,7 @@ test "a layer is as thick as its voter's power at each majority" {
 
 test "pressing a column sets its majority" {
   tab = open_with(quartet())
-  tab.click(css(".stop:nth-child(27)"))
+  tab.click(css(column_at(:at_least(75))))
   expect readings(tab)[3] == "75%"
   expect tab.texts(css(".stop.chosen .tick")) == ["75%"]
 }

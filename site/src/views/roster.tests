@@ -1,7 +1,7 @@
 import test_tabs { BrowserTab, css, open_tab }
 import ../helpers {
   named, open_group, open_in_whole_votes, open_with, paste_list, quartet, ribbon_labels, save_as,
-  seven_pairs, the_four, whole_box,
+  seven_pairs, start_over, the_four, type_employer, whole_box,
 }
 import ../rules/model
 
@@ -151,8 +151,7 @@ test "an edit keeps the founder's place, and can bring them into a bloc" {
   tab.click("Edit Dot")
   expect tab.value("Hours of work") == "40"
   tab.type("Name", "Dorothy")
-  tab.type(css("dialog [role=combobox]"), "acme")
-  tab.press("tab")
+  type_employer(tab, "acme")
   tab.click("Save founder")
   expect column_texts(tab, 1) == ["Cal", "Ann", "Dorothy", "Bob"]
   expect ribbon_labels(tab) == ["Acme bloc 60.0% 100%", "Ann 40.0% 0%"]
@@ -217,8 +216,7 @@ test "a bloc that has lost its people doesn't come back unasked" {
   tab.click("Acme votes together")
   tab.click("Remove Bob")
   tab.click("Edit Dot")
-  tab.type(css("dialog [role=combobox]"), "Acme")
-  tab.press("tab")
+  type_employer(tab, "Acme")
   tab.click("Save founder")
   expect not tab.is_checked("Acme votes together")
 }
@@ -291,10 +289,7 @@ fn Meanwhile.happen(self, tab: BrowserTab) {
     :ann_leaves => tab.click("Remove Ann")
     :bobs_money => edit_field(tab, "Bob", "Dollars given", "900")
     :eve_joins => add(tab, "Eve")
-    :start_over => {
-      tab.click("Start over")
-      tab.click("Use the example")
-    }
+    :start_over => start_over(tab)
   }
 }
 
@@ -336,8 +331,7 @@ test "colleagues are found even if the spaces in their employer's name differ un
   tab.type("Founders, one to a line", "Ann,Red Hat\nBob,Red  Hat\nCal,Red\u{A0}Hat\nDot")
   tab.click("Use this list")
   tab.click("Edit Dot")
-  tab.type(css("dialog [role=combobox]"), "Red  Hat")
-  tab.press("tab")
+  type_employer(tab, "Red  Hat")
   tab.click("Save founder")
   expect tab.texts(css("#rules .bloc small")) == ["4 people"]
 }
@@ -361,8 +355,7 @@ test "people whose employer is given as Independent aren't colleagues" {
   expect tab.is_visible("No two founders have the same employer.")
 
   tab.click("Edit Cal")
-  tab.type(css("dialog [role=combobox]"), "INDEPENDENT")
-  tab.press("tab")
+  type_employer(tab, "INDEPENDENT")
   tab.click("Save founder")
   expect column_texts(tab, 2) == ["Independent", "Independent", "Independent"]
   expect tab.is_visible("No two founders have the same employer.")
@@ -391,8 +384,7 @@ test "no field for a name keeps an invisible character" {
   for (each_tab, name) in [(tab, typed), (plain, "Red Hat")] {
     each_tab.click("Edit Dot")
     each_tab.type("Name", name)
-    each_tab.type(css("dialog [role=combobox]"), name)
-    each_tab.press("tab")
+    type_employer(each_tab, name)
     each_tab.click("Save founder")
     save_as(each_tab, name)
   }

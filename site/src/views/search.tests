@@ -1,10 +1,8 @@
-import json
 import test_tabs { BrowserTab, css, open_tab, wait }
 import ../helpers {
   by_money, enter_limit, limit_field, open_with, paste_list, readings, require_limit, save_as,
-  seven_pairs, two_blocs, verdict_lines, whole_box,
+  set_majority, seven_pairs, stored_plan, two_blocs, verdict_lines, whole_box,
 }
-import ../rules/plan { Plan }
 
 with test_tabs
 
@@ -20,20 +18,16 @@ fn run_search(tab: BrowserTab) -> List<Text> {
   answer(tab)
 }
 
-fn saved_plan(tab: BrowserTab) -> Plan {
-  json.decode<Plan>(tab.stored(:local, "plan") else panic("nothing is saved"))
-}
-
 test "using the rules that were found changes only the rules, and can be undone" {
   tab = open_tab("/")
   tab.click("Fernwood votes together")
-  var expected = saved_plan(tab)
+  var expected = stored_plan(tab)
   expect run_search(tab)
     == ["Weight is 10% equal, 45% work and 45% money. Passing takes at least 54% of it."]
-  expect saved_plan(tab) == expected
+  expect stored_plan(tab) == expected
   tab.click("Use these rules")
   expected.rules.majority = :at_least(54)
-  expect saved_plan(tab) == expected and answer(tab).is_empty()
+  expect stored_plan(tab) == expected and answer(tab).is_empty()
   expect verdict_lines(tab) == ["Meets your requirements in all 8 line-ups."]
   expect run_search(tab) == ["Your rules already meet your requirements."]
   expect not tab.is_visible("Use these rules")
@@ -112,7 +106,7 @@ test "an answer or a search is dropped when this tab or another changes what was
   changer = if each(false, true) { other } else { tab }
   match each(0..5) {
     0 => changer.click("Remove Eve")
-    1 => changer.type("Majority of the weight", "1")
+    1 => set_majority(changer, :at_least(51))
     2 => changer.click("Nobody can block alone")
     3 => changer.click(whole_box)
     else => enter_limit(changer, "60")

@@ -1,7 +1,7 @@
 import test_tabs { BrowserTab, css, open_tab, wait }
 import ../helpers {
-  by_money, link_from, open_group, open_with, paste_list, require_limit, ribbon_labels, seven_pairs,
-  ticked, two_blocs, verdict_lines,
+  by_money, link_from, open_group, open_with, paste_list, require_limit, ribbon_labels,
+  set_majority, seven_pairs, ticked, two_blocs, verdict_lines,
 }
 import ../rules/model
 import ../rules/requirements { Requirements }
@@ -39,7 +39,7 @@ test "the rules that are set and each charter have a verdict, whatever the switc
 
 test "a limit on power catches a bloc, and is still there after a reload or by a link" {
   tab = open_tab("/")
-  tab.type("Majority of the weight", "4")
+  set_majority(tab, :at_least(54))
   tab.click("Nobody has over 50% of the power")
   line = "With Halcyon together, Halcyon bloc has over 50% of the power."
   expect on_charter(tab, 3) == ["Fails your requirements in 1 of 8 line-ups.", line]
@@ -54,7 +54,7 @@ test "Show me sets just that line-up's switches, and brings the main picture int
   tab = open_tab("/")
   tab.resize(each(390, 1280), 800)
   tab.click("Fernwood votes together")
-  tab.type("Majority of the weight", "4")
+  set_majority(tab, :at_least(54))
   tab.click("Nobody has over 50% of the power")
   expect tab.bounding_box(css(".ribbons")).y < 0.0
   tab.click("Show me")
