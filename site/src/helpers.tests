@@ -88,6 +88,11 @@ pub fn readings(tab: BrowserTab) -> List<Text> { tab.texts(css(".slider strong")
 
 pub const example_readings: List<Text> = ["10%", "45%", "45%", "two thirds", "none"]
 
+// One column of the table of founders. They're numbered from 1.
+pub fn column_texts(tab: BrowserTab, number: Int) -> List<Text> {
+  tab.texts(css("#founders tbody td:nth-child({number})"))
+}
+
 pub fn saved_names(tab: BrowserTab) -> List<Text> { tab.texts(css(".saved h3 .title")) }
 
 pub fn set_majority(tab: BrowserTab, majority: Majority) {
@@ -106,6 +111,19 @@ pub fn start_over(tab: BrowserTab) {
 pub fn type_employer(tab: BrowserTab, employer: Str) {
   tab.type(css("dialog [role=combobox]"), employer)
   tab.press("tab")
+}
+
+pub fn add_founder(tab: BrowserTab, name: Str, dollars: Str = "") {
+  tab.click("Add a founder")
+  tab.type("Name", name)
+  tab.type("Dollars given", dollars)
+  tab.click("Save founder")
+}
+
+pub fn edit_field(tab: BrowserTab, name: Str, field: Str, text: Str) {
+  tab.click("Edit {name}")
+  tab.type(field, text)
+  tab.click("Save founder")
 }
 
 pub fn switch_vote(tab: BrowserTab, name: Str) { tab.click(css(".vote .name", text: name)) }

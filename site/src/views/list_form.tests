@@ -1,7 +1,45 @@
 import test_tabs { BrowserTab, css, open_tab }
-import ../helpers { by_money, open_with, paste_list, quartet, ribbon_labels }
+import ../helpers {
+  add_founder, by_money, column_texts, open_with, paste_list, quartet, ribbon_labels,
+}
 
 with test_tabs
+
+test "a list replaces the whole group, once it has no mistakes" {
+  tab = open_with(quartet())
+  tab.click("Type or paste a list")
+  expect tab.value("Founders, one to a line").starts_with("Cal,Acme,30,200\nAnn,,10,400\n")
+  tab.type("Founders, one to a line", "Eve,,0,49\nFay,,0,49\nGus,,0,two")
+  tab.click("Use this list")
+  expect tab.is_visible("Line 3: “two” isn’t a whole number.")
+  tab.type("Founders, one to a line", "Eve,,0,49\nFay,,0,49\nGus,,0,2")
+  tab.click("Use this list")
+  expect ribbon_labels(tab) == ["Eve 49.0% 33.3%", "Fay 49.0% 33.3%", "Gus 2.0% 33.3%"]
+  tab.click("Undo")
+  expect column_texts(tab, 1) == ["Cal", "Ann", "Dot", "Bob"]
+}
+
+test "an open list warns before it erases a founder who was added in another tab" {
+  (first, second) = (open_with(quartet()), open_tab("/"))
+  first.click("Type or paste a list")
+  first.type("Founders, one to a line", "Fay\nGus")
+  add_founder(second, "Eve")
+  first.click("Use this list")
+  expect column_texts(second, 1) == ["Cal", "Ann", "Dot", "Bob", "Eve"]
+  expect first.has_text(css("dialog .alert"), "The founders were changed while this was open.")
+
+  // The typing isn't lost either.
+  first.click("Use this list")
+  expect column_texts(second, 1) == ["Fay", "Gus"]
+}
+
+test "a list with a line of semicolons leaves the founders as they were" {
+  tab = open_with(quartet())
+  paste_list(tab, "Ann,Acme,10,400\nBob;Acme;20;100")
+  expect tab.is_visible("Line 2: separate the entries with commas or tabs.")
+  tab.click("Cancel")
+  expect column_texts(tab, 1) == ["Cal", "Ann", "Dot", "Bob"]
+}
 
 test "a line of commas with a tab after it is refused, and the founders stay as they were" {
   tab = open_with(quartet())
