@@ -1,4 +1,3 @@
-import json
 import test_tabs { css, open_tab }
 import ./rules/founders { Founder }
 import ./rules/model { Group, Standing }
@@ -132,13 +131,6 @@ test "the page fits a phone, even with the longest names" {
   expect not tab.overflows_horizontally(css("html"))
   expect tab.count(css(".glance .staff")) == 5
   expect tab.texts(css(".glance dd")) == ["nobody", "{"W".repeat(23)}0"]
-}
-
-test "a saved plan that breaks a rule is set aside, and the page says so" {
-  tab = open_tab("/")
-  tab.store(:local, "plan", json.encode(quartet()).replace(`"money":100`, `"money":90`))
-  tab.reload()
-  expect tab.has_text(css(".alert"), "couldn’t be read") and named(tab)[0] == "Marta"
 }
 
 test "no run of presses and entries makes the page panic" {

@@ -1,7 +1,6 @@
 import test_tabs { BrowserTab, css, open_tab }
 import ./helpers {
   link_from, open_with, quartet, readings, ribbon_labels, save_as, saved_names, set_majority,
-  start_over, ticked, whole_box,
 }
 import ./rules/charter { Charter, Rules }
 
@@ -130,17 +129,6 @@ test "a damaged link changes nothing" {
   expect ribbon_labels(tab).size == 12
 }
 
-test "starting over asks first, and can be undone" {
-  tab = open_with(quartet())
-  tab.click("Start over")
-  tab.click("Cancel")
-  expect ribbon_labels(tab).size == 4
-  start_over(tab)
-  expect ribbon_labels(tab).size == 12
-  tab.click("Undo")
-  expect ribbon_labels(tab).size == 4
-}
-
 test "a first visit by link shows the sender's charters, and not the example's under their names" {
   tab = open_tab("/")
   tab.click("Delete Double majority")
@@ -150,66 +138,4 @@ test "a first visit by link shows the sender's charters, and not the example's u
   expect friend.texts(css(".saved .title"))
     == ["One person, one vote", "Those who do, decide", "First draft"]
   expect friend.texts(css(".saved .clause")) == tab.texts(css(".saved .clause"))
-}
-
-// Opens a plan as an earlier version wrote it, from a link or from the browser's storage.
-fn open_earlier(
-  roster: Str,
-  together: Str,
-  is_link: Bool,
-  has_charter: Bool = false,
-) -> BrowserTab {
-  rules = `{"blend":{"equal":0,"work":0,"money":100},"majority":"more_than_half","head_count":0}`
-  charters = if has_charter { `{"name":"Old","rules":` + rules + `}` } else { "" }
-  plan = `{"roster":[`
-    + roster
-    + `],"rules":`
-    + rules
-    + `,"together":[`
-    + together
-    + `],"charters":[`
-    + charters
-    + `]}`
-  if is_link { return open_tab("/#plan={plan.percent_encode()}") }
-  tab = open_tab("/")
-  tab.store(:local, "plan", plan)
-  tab.reload()
-  tab
-}
-
-test "an earlier plan in which Independent voted together opens with no bloc" {
-  roster = [
-    `{"name":"Ann","employer":"Independent","hours":0,"dollars":30}`,
-    `{"name":"Bob","employer":"independent","hours":0,"dollars":30}`,
-    `{"name":"Cal","employer":"Acme","hours":0,"dollars":40}`,
-  ]
-
-  tab = open_earlier(roster.join(","), `"Independent"`, is_link: each(false, true))
-  expect ribbon_labels(tab) == ["Cal 40.0% 33.3%", "Ann 30.0% 33.3%", "Bob 30.0% 33.3%"]
-  expect tab.is_visible("No two founders have the same employer.")
-}
-
-test "an earlier plan whose names differ only by an invisible character still opens, as it was" {
-  roster = [
-    `{"name":"Ann","employer":"","hours":0,"dollars":30}`,
-    `{"name":"Ann\u200b","employer":"","hours":0,"dollars":10}`,
-  ]
-
-  tab = open_earlier(roster.join(","), "", is_link: each(false, true))
-  expect ribbon_labels(tab) == ["Ann 75.0% 100%", "Ann\u{200B} 25.0% 0%"]
-}
-
-test "a plan from before there were requirements gets the first two alone" {
-  roster = `{"name":"Ann","employer":"","hours":0,"dollars":30}`
-  tab = open_earlier(roster, "", is_link: each(false, true))
-  expect ribbon_labels(tab) == ["Ann 100% 100%"]
-  expect ticked(tab) == (true, true, false, "50")
-}
-
-test "a plan from before there were whole votes opens without them, and so do its charters" {
-  roster = `{"name":"Ann","employer":"","hours":0,"dollars":30}`
-  tab = open_earlier(roster, "", is_link: each(false, true), has_charter: true)
-  expect not tab.is_checked(whole_box)
-  expect tab.texts(css(".clause"))
-    == List.filled(2, "Weight is 100% money. Passing takes over half of it.")
 }

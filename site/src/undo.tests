@@ -2,13 +2,33 @@ import json
 import random
 import test_tabs { BrowserTab, css, open_tab, wait }
 import ./helpers {
-  by_money, column_at, enter_limit, link_from, open_with, paste_list, readings, save_as,
+  by_money, column_at, enter_limit, link_from, open_with, paste_list, quartet, readings, save_as,
   saved_names, set_majority, start_over, stored_plan, two_blocs,
 }
 import ./rules/charter { Charter, Majority }
 import ./rules/plan { Plan }
 
 with test_tabs
+
+test "a deleted charter can be brought back, but not over a later change" {
+  tab = open_with(quartet())
+  save_as(tab, "One")
+  tab.click("Delete One")
+  expect saved_names(tab).is_empty()
+  tab.click("Undo")
+  expect saved_names(tab) == ["One"]
+  tab.click("Delete One")
+  tab.type("Head count", "2")
+  expect not tab.is_visible("Undo")
+}
+
+test "Undo can't erase another tab's work" {
+  (first, second) = (open_tab("/"), open_tab("/"))
+  first.click("Delete First draft")
+  expect first.is_visible("Undo")
+  save_as(second, "Theirs")
+  expect not first.is_visible("Undo") and saved_names(first)[0] == "Theirs"
+}
 
 // The example, with an unsaved majority of 55%.
 fn open_draft() -> BrowserTab {

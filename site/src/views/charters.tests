@@ -101,26 +101,6 @@ test "charters whose names differ only in spacing are the same charter" {
   expect saved_names(tab) == ["Plan A"]
 }
 
-test "a deleted charter can be brought back, but not over a later change" {
-  tab = open_with(quartet())
-  save_as(tab, "One")
-  tab.click("Delete One")
-  expect saved_names(tab).is_empty()
-  tab.click("Undo")
-  expect saved_names(tab) == ["One"]
-  tab.click("Delete One")
-  tab.type("Head count", "2")
-  expect not tab.is_visible("Undo")
-}
-
-test "Undo can't erase another tab's work" {
-  (first, second) = (open_tab("/"), open_tab("/"))
-  first.click("Delete First draft")
-  expect first.is_visible("Undo")
-  save_as(second, "Theirs")
-  expect not first.is_visible("Undo") and saved_names(first)[0] == "Theirs"
-}
-
 test "a head count that's more than there are founders is shown, and said to mean everyone" {
   tab = open_tab("/")
   tab.type("Head count", "7")
