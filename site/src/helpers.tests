@@ -93,6 +93,8 @@ pub fn column_texts(tab: BrowserTab, number: Int) -> List<Text> {
   tab.texts(css("#founders tbody td:nth-child({number})"))
 }
 
+pub fn messages(tab: BrowserTab) -> List<Text> { tab.texts(css(".toast > span")) }
+
 pub fn saved_names(tab: BrowserTab) -> List<Text> { tab.texts(css(".saved h3 .title")) }
 
 pub fn set_majority(tab: BrowserTab, majority: Majority) {

@@ -1,7 +1,8 @@
 // Which names and employers count as the same, wherever they're typed or pasted.
 import test_tabs { css }
 import ./helpers {
-  column_texts, named, open_with, paste_list, quartet, ribbon_labels, save_as, type_employer,
+  by_money, column_texts, named, open_with, paste_list, quartet, ribbon_labels, save_as,
+  type_employer, verdict_lines,
 }
 
 with test_tabs
@@ -74,4 +75,16 @@ test "no field for a name keeps an invisible character" {
   expect tab.texts(css(".saved .title")) == ["Red Hat"]
   tab.type("Charter’s name", all)
   expect tab.is_disabled("Save")
+}
+
+test "employers whose apostrophes differ are two employers, so no verdict tries them as a bloc" {
+  tab = open_with(by_money("Ann,O’Reilly,0,30\nBob,O'Reilly,0,30\nCal,,0,40"))
+  expect tab.is_visible("No two founders have the same employer.")
+  expect verdict_lines(tab) == ["Meets your requirements."]
+  paste_list(tab, "Ann,O'Reilly,0,30\nBob,O'Reilly,0,30\nCal,,0,40")
+  expect verdict_lines(tab) == [
+    "Fails your requirements in 1 of 2 line-ups.",
+    "With O'Reilly together, O'Reilly bloc can block alone.",
+    "With O'Reilly together, Cal has no say.",
+  ]
 }

@@ -1,6 +1,7 @@
 import test_tabs { BrowserTab, css, open_tab }
 import ./helpers {
-  link_from, open_with, quartet, readings, ribbon_labels, save_as, saved_names, set_majority,
+  link_from, messages, open_with, quartet, readings, ribbon_labels, save_as, saved_names,
+  set_majority,
 }
 import ./rules/charter { Charter, Rules }
 
@@ -91,7 +92,7 @@ test "the message gives each numbered charter, even one that was there, unless n
   send(bob, ann)
   message =
     "Opened the shared plan. Its “Final” is your “Final (2)”. Its “Draft” is your “draft (2)”."
-  expect ann.texts(css(".toast > span")) == [message] and drafts(ann).size == 4
+  expect messages(ann) == [message] and drafts(ann).size == 4
   ann.click("Dismiss")
   send(bob, ann)
   expect ann.count(css(".toast")) == 0 and drafts(ann).size == 4
@@ -121,6 +122,30 @@ test "a link asks first even if only the rules or the founders were changed" {
   friend.visit(address)
   friend.click("Cancel")
   expect ribbon_labels(friend) == before
+}
+
+test "a link with the same blocs in another order asks first, and then changes nothing" {
+  (ann, bob) = (open_tab("/", browser: "ann"), open_tab("/", browser: "bob"))
+  switches = ["Halcyon votes together", "Fernwood votes together"]
+  for switch in switches { ann.click(switch) }
+  for switch in switches.reversed() { bob.click(switch) }
+  ann.visit(link_from(bob))
+  expect ann.is_visible("Open the shared plan?")
+  ann.click("Open it")
+  expect switches.all(switch => ann.is_checked(switch))
+  expect messages(ann).is_empty() and not ann.is_visible("Undo")
+}
+
+test "a link replaces a save that can't be read, without asking" {
+  sender = open_tab("/", browser: "sender")
+  sender.click("Remove Kofi")
+  tab = open_tab("/")
+  tab.store(:local, "plan", "oops")
+  tab.reload()
+  expect tab.has_text(css(".alert"), "couldn’t be read")
+  tab.visit(link_from(sender))
+  expect not tab.is_visible("Open the shared plan?") and ribbon_labels(tab).size == 11
+  expect messages(tab) == ["Opened the shared plan."] and tab.count(css(".alert")) == 0
 }
 
 test "a damaged link changes nothing" {

@@ -2,8 +2,8 @@ import json
 import random
 import test_tabs { BrowserTab, css, open_tab, wait }
 import ./helpers {
-  by_money, column_at, enter_limit, link_from, open_with, paste_list, quartet, readings, save_as,
-  saved_names, set_majority, start_over, stored_plan, two_blocs,
+  by_money, column_at, enter_limit, link_from, messages, open_with, paste_list, quartet, readings,
+  save_as, saved_names, set_majority, start_over, stored_plan, two_blocs,
 }
 import ./rules/charter { Charter, Majority }
 import ./rules/plan { Plan }
@@ -28,6 +28,16 @@ test "Undo can't erase another tab's work" {
   expect first.is_visible("Undo")
   save_as(second, "Theirs")
   expect not first.is_visible("Undo") and saved_names(first)[0] == "Theirs"
+}
+
+test "Undo has one step" {
+  tab = open_tab("/")
+  tab.click("Delete Double majority")
+  tab.click("Delete First draft")
+  expect messages(tab) == ["Deleted “First draft”."]
+  tab.click("Undo")
+  expect saved_names(tab) == ["One person, one vote", "Those who do, decide", "First draft"]
+  expect not tab.is_visible("Undo")
 }
 
 // The example, with an unsaved majority of 55%.

@@ -1,8 +1,8 @@
 // Whole votes, where they meet the rest of the page.
 import test_tabs { BrowserTab, css, open_tab, wait }
 import ./helpers {
-  link_from, named, open_in_whole_votes, paste_list, ribbon_labels, save_as, set_majority,
-  start_over, the_four, verdict_lines, whole_box,
+  column_texts, link_from, named, open_in_whole_votes, paste_list, ribbon_labels, save_as,
+  set_majority, start_over, the_four, verdict_lines, whole_box,
 }
 import ./rules/charter { Majority }
 
@@ -41,6 +41,19 @@ test "the majority is the fewest votes that reach it, out of however many there 
   set_majority(tab, majority)
   expect clause(tab)
     == "Weight is 100% money. Passing takes {words} of it. In whole votes, the majority is {figures}."
+}
+
+test "in whole votes, the example still has a veto, but every vote matters" {
+  tab = open_tab("/")
+  tab.click(whole_box)
+  expect column_texts(tab, 5).join(" ") == "34 30 6 5 4 5 4 3 3 3 1 1"
+  expect clause(tab).ends_with(" the majority is 66 of 99.") and named(tab) == ["Marta", "Nobody"]
+  expect tab.has_text(css(".advice"), "with a majority from over half to 65%.")
+  tab.click("Find the nearest rules")
+  wait(1s)
+  expect tab.texts(css(".answer p")) == [
+    "Weight is 10% equal, 45% work and 45% money. Passing takes at least 54% of it. In whole votes, the majority is 54 of 99.",
+  ]
 }
 
 // Dot's 0.4% settles any tie among the others, but it rounds to no vote.

@@ -147,6 +147,35 @@ test "a line with a tab is refused if all that it has is one entry with a comma 
   expect complaint("Lee, Ann\t\t0\nBob\t") == "none"
 }
 
+test "a line that's parted wrongly gets one complaint, even if it has several faults" {
+  quotes = "quotes have to go round a whole entry, with no space outside them."
+  semicolons = "separate the entries with commas or tabs."
+  both = "separate the entries with commas or tabs, not both."
+  too_many = "there are more than four entries. Leave commas out of numbers."
+  (line, expected) = each(
+    (`Robert "Bob" Lee`, quotes),
+    (`Robert "Bob" Lee;Acme`, quotes),
+    ("Robert \"Bob\" Lee\tAcme\t0\t900\t", quotes),
+    ("Ann,Smith; Jones", semicolons),
+    (`Ann;"Acme"`, semicolons),
+    ("Ann;Acme\t", both),
+    ("Ann;\"Acme\"\t\t\t\t", both),
+    ("Ann,Acme,0,900,", too_many),
+    ("Ann,Smith; Jones,0,900,", too_many),
+    ("Ann\tAcme\t0\t900\t", too_many),
+  )
+
+  expect complaint(line) == "Line 1: {expected}"
+}
+
+test "only tabs part a line that has one, and only commas part any other" {
+  expect parse("\"Robert \"\"Bob\"\" Lee\"\nAnn|Acme\nCal\tAcme,0,900").people == [
+    Founder { name: `Robert "Bob" Lee`, hours: 0, dollars: 0 },
+    Founder { name: "Ann|Acme", hours: 0, dollars: 0 },
+    Founder { name: "Cal", employer: "Acme,0,900", hours: 0, dollars: 0 },
+  ]
+}
+
 table Column | title: Str {
   person     | "Name"
   company    | "Employer"

@@ -1,6 +1,6 @@
 import test_tabs { BrowserTab, css, open_tab }
 import ../helpers {
-  add_founder, by_money, column_texts, open_with, paste_list, quartet, ribbon_labels,
+  add_founder, by_money, column_texts, messages, open_with, paste_list, quartet, ribbon_labels,
 }
 
 with test_tabs
@@ -61,8 +61,6 @@ test "between tabs, a name or an employer can still have a comma" {
     == ["Lee, Ann", "Acme, Inc.", "Bob", "Independent", "Cal", "Bolt, Ltd"]
 }
 
-fn messages(tab: BrowserTab) -> List<Text> { tab.texts(css(".toast > span")) }
-
 const with_headings = "Replaced the founders. The first line was taken for headings."
 
 test "the message says when the first line was taken for headings" {
@@ -80,6 +78,13 @@ test "it says so even if the founders stay the same, and an earlier Undo is stil
   expect messages(tab) == [with_headings, "Removed Dot."]
   tab.click("Undo")
   expect tab.texts(css("#founders td:first-child")) == ["Ann", "Cal", "Dot"]
+}
+
+test "a row of totals is a founder, and a fourth column is dollars whatever its heading" {
+  tab = open_tab("/")
+  paste_list(tab, "Name,Employer,Hours,Commits\nAnn,,10,400\nBob,,5,100\nTotal,,15,500")
+  expect column_texts(tab, 4) == ["$400", "$100", "$500"] and messages(tab) == [with_headings]
+  expect ribbon_labels(tab) == ["Total 48.3% 50.0%", "Ann 36.3% 50.0%", "Bob 15.3% 0%"]
 }
 
 const first_lines: List<Text> = [
