@@ -1,6 +1,7 @@
 // The plan, which is kept in the browser, and what follows from it.
 import storage
 import widgets/toasts
+import ./rules/adoption
 import ./rules/assembly
 import ./rules/charter { Blend, Charter, Majority, Rules }
 import ./rules/game { Heads }
@@ -102,7 +103,7 @@ pub fn remove_founder(name: Str) {
 
 pub fn adopt(shared: Plan) {
   before = copy @saved.value
-  renamings = @saved.change(it => it.adopt(shared))
+  renamings = @saved.change(it => adoption.adopt(edit it, shared))
   if not @saved.value.is_same_as(before) { offer_undo(wording.opened(renamings), before) }
 }
 

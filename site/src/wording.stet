@@ -1,11 +1,11 @@
 // Puts rules and names into words.
+import ./rules/adoption { Renaming }
 import ./rules/assembly { Seat, game_of }
 import ./rules/charter { Basis, Majority, Rules }
 import ./rules/findings { Lift }
 import ./rules/founders { Founder, Roster }
 import ./rules/game { Heads, Weight }
 import ./rules/near_miss
-import ./rules/plan { Renaming }
 import ./rules/requirements { Limit }
 import ./rules/search { Kept }
 import ./rules/share

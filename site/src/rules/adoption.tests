@@ -1,4 +1,4 @@
-import ./charter { Blend }
+import ./charter { Blend, Rules }
 import ./founders { Founder }
 
 // With so few names, and some that look numbered already, they often collide.
@@ -34,9 +34,16 @@ fn summary(plan: Plan) -> List<Text> {
 
 test "a shared charter is numbered if its name is taken, and isn't repeated" {
   var own = linked([(:plain, 0), (:second, 1), (:other, 2)])
-  expect own.adopt(linked([(:loud, 3), (:other, 2)]))
+  expect adopt(edit own, linked([(:loud, 3), (:other, 2)]))
     == [Renaming { theirs: "DRAFT", yours: "DRAFT (3)" }]
   expect summary(own) == ["DRAFT (3): 3", "Draft: 0", "Draft (2): 1", "Final: 2"]
+}
+
+test "if a link gives one name to two sets of rules, the earlier is numbered" {
+  var own = linked([(:other, 0)])
+  expect adopt(edit own, linked([(:plain, 1), (:loud, 2)]))
+    == [Renaming { theirs: "Draft", yours: "Draft (2)" }]
+  expect summary(own) == ["Draft (2): 1", "DRAFT: 2", "Final: 0"]
 }
 
 type Step = open_link(List<(Title, Variety)>) | save(Title, Variety)
@@ -53,7 +60,7 @@ test "no run of links and saves gives two charters one name, and a link adds its
       }
       :open_link(charters) => {
         (before, shared) = (copy plan.charters, linked(charters))
-        _ = plan.adopt(shared)
+        _ = adopt(edit plan, shared)
         expect plan.charters[plan.charters.size - before.size..] == before
         for theirs in shared.charters {
           expect plan.charters.any(
@@ -63,7 +70,7 @@ test "no run of links and saves gives two charters one name, and a link adds its
         }
 
         once = copy plan
-        _ = plan.adopt(shared)
+        _ = adopt(edit plan, shared)
         expect plan == once
       }
     }
@@ -87,7 +94,7 @@ test "a first visit by link has just the sender's plan" (
   }
 
   var visitor = example.start()
-  expect visitor.adopt(sent).is_empty()
+  expect adopt(edit visitor, sent).is_empty()
   expect visitor == sent
 }
 
@@ -112,7 +119,7 @@ test "as links go back and forth, no new name is at odds, and only the first thr
   var sender = saved_in_turn(first), receiver = saved_in_turn(second)
   for exchange in 1..=6 {
     before = meanings(receiver)
-    _ = receiver.adopt(sender)
+    _ = adopt(edit receiver, sender)
     for name, rules in meanings(sender) {
       expect meanings(receiver).get(name) == (before.get(name) else rules)
     }
@@ -142,7 +149,7 @@ test "a charter is numbered as low as both plans allow, and reported in the link
   }
 
   var opened = own
-  renamings = opened.adopt(shared)
+  renamings = adopt(edit opened, shared)
   expect meanings(opened) == expected and opened.charters.size == expected.size
   expect renamings.map(it => (it.theirs.lower_ascii(), it.yours.lower_ascii())) == reports
   expect renamings.all(it => opened.charters.any(kept => kept.name == it.yours))
