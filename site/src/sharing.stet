@@ -4,7 +4,7 @@ import json
 import router
 import widgets/dialog { AlertDialog }
 import widgets/toasts
-import ./rules/example
+import ./rules/adoption
 import ./rules/plan { Plan }
 import ./state
 
@@ -33,8 +33,11 @@ task open_link {
   fragment = router.fragment()
   encoded = fragment.strip_prefix("plan=") else return
   if json.try_decode<Plan>(encoded) is some(shared) {
-    has_own_work = state.whole_plan != example.start() and state.whole_plan != shared
-    if has_own_work { @offered = shared } else { state.adopt(shared) }
+    if adoption.needs_consent(state.whole_plan, shared) {
+      @offered = shared
+    } else {
+      state.adopt(shared)
+    }
   } else {
     toasts.show("That link is damaged or cut short, so nothing was changed.", kind: :error)
   }

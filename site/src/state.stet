@@ -10,6 +10,7 @@ import ./rules/example
 import ./rules/line_ups { LineUps }
 import ./rules/plan { Plan }
 import ./rules/requirements { Limit, Requirement }
+import ./rules/roster_text { Listing }
 import ./wording
 
 live saved = storage.slot("plan", example.start())
@@ -31,10 +32,16 @@ pub fn tone_of(employer: Str) -> Int {
   (@shared_employers.find_where(shared => founders.is_same_name(shared, employer)) else -1) + 1
 }
 
-fn change_with_undo(message: Str, make_change: pure fn(edit Plan)) {
+// `make_change` returns the message that goes with the offer of Undo. If the plan stays as it was,
+// there's no offer, and no message either unless it `is_always_shown`.
+fn change_with_undo(make_change: pure fn(edit Plan) -> Text, is_always_shown: Bool = false) {
   before = copy @saved.value
-  @saved.change(make_change)
-  if not @saved.value.is_same_as(before) { offer_undo(message, before) }
+  message = @saved.change(make_change)
+  if not @saved.value.is_same_as(before) {
+    offer_undo(message, before)
+  } else if is_always_shown {
+    toasts.show(message)
+  }
 }
 
 // Undo puts back the whole plan, so any later change, here or in another tab, withdraws the offer.
@@ -77,23 +84,43 @@ pub fn set_required(requirement: Requirement, is_required: Bool) {
 pub fn set_limit(limit: Limit) { @saved.change(it => it.required.limit = limit) }
 
 pub fn save_charter(name: Str) {
-  change_with_undo("Saved “{name}”.", it => it.save_charter(name))
+  change_with_undo(it => {
+    it.save_charter(name)
+    "Saved “{name}”."
+  })
 }
 
 pub fn use_charter(chosen: Charter) {
-  change_with_undo("Now using “{chosen.name}”.", it => it.rules = chosen.rules)
+  change_with_undo(it => {
+    it.rules = chosen.rules
+    "Now using “{chosen.name}”."
+  })
 }
 
 pub fn use_rules(found: Rules) {
-  change_with_undo("Now using the rules that were found.", it => it.rules = found)
+  change_with_undo(it => {
+    it.rules = found
+    "Now using the rules that were found."
+  })
 }
 
 pub fn delete_charter(name: Str) {
-  change_with_undo("Deleted “{name}”.", it => it.charters.retain(other => other.name != name))
+  change_with_undo(it => {
+    it.charters.retain(other => other.name != name)
+    "Deleted “{name}”."
+  })
 }
 
-pub fn set_roster(people: Roster, message: Str) {
-  change_with_undo(message, it => it.set_roster(people))
+pub fn set_roster(people: Roster, message: Str, is_always_shown: Bool = false) {
+  change_with_undo(it => {
+    it.set_roster(people)
+    Text(message)
+  }, is_always_shown: is_always_shown)
+}
+
+// The line that was taken for headings may be a newcomer, so that's said even if nothing changes.
+pub fn use_list(listing: Listing) {
+  set_roster(listing.people, wording.replaced(listing), is_always_shown: listing.has_headings)
 }
 
 pub fn remove_founder(name: Str) {
@@ -102,11 +129,12 @@ pub fn remove_founder(name: Str) {
 }
 
 pub fn adopt(shared: Plan) {
-  before = copy @saved.value
-  renamings = @saved.change(it => adoption.adopt(edit it, shared))
-  if not @saved.value.is_same_as(before) { offer_undo(wording.opened(renamings), before) }
+  change_with_undo(it => wording.opened(adoption.adopt(edit it, shared)))
 }
 
 pub fn start_over() {
-  change_with_undo("Started over.", it => it = example.start())
+  change_with_undo(it => {
+    it = example.start()
+    "Started over."
+  })
 }

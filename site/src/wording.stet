@@ -7,6 +7,7 @@ import ./rules/founders { Founder, Roster }
 import ./rules/game { Heads, Weight }
 import ./rules/near_miss
 import ./rules/requirements { Limit }
+import ./rules/roster_text { Listing }
 import ./rules/search { Kept }
 import ./rules/share
 import ./rules/verdict { Breach, Verdict }
@@ -161,6 +162,11 @@ pub fn tried(kept: Kept) -> Text {
   }
 
   "The search tried {blends}, with {majorities}, and with {head_counts}."
+}
+
+pub fn replaced(listing: Listing) -> Text {
+  note = if listing.has_headings { " The first line was taken for headings." } else { "" }
+  "Replaced the founders.{note}"
 }
 
 pub fn opened(renamings: [Renaming]) -> Text {

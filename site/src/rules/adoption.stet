@@ -10,6 +10,13 @@ part proofs/adoption
 // A shared charter that has to go by another name here.
 pub data Renaming { theirs: Text, yours: Text }
 
+// Whether the person has to be asked before the shared plan replaces their own.
+pub fn needs_consent(own: Plan, shared: Plan) -> Bool { not is_untouched(own) and own != shared }
+
+// This and `needs_consent` let work go unasked, so they use `==`, which takes any difference for a
+// change. `Plan.is_same_as` would overlook some.
+fn is_untouched(plan: Plan) -> Bool { plan == example.start() }
+
 // Takes on someone else's plan, without losing a charter from either. The example's charters do
 // go if nothing in it has been changed, since they're nobody's work.
 pub fn adopt(edit plan: Plan, shared: Plan) -> List<Renaming> {
@@ -42,7 +49,7 @@ pub fn adopt(edit plan: Plan, shared: Plan) -> List<Renaming> {
     if names_other_rules(own, theirs) { is_reported(theirs, result, plan.charters) }
   }
 
-  var charters: List<Charter> = if plan == example.start() { [] } else { plan.charters }
+  var charters: List<Charter> = if is_untouched(plan) { [] } else { plan.charters }
   renamings = merge(edit charters, shared.charters)
 
   // allow(slow-guard): the charters' names are checked once, in one pass, for each link.

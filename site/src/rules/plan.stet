@@ -21,7 +21,9 @@ fn names_differ(charters: [Charter]) -> Bool {
   Set.of(charters.map(saved => saved.name)).size == charters.size
 }
 
-// Nobody can see the order or the spelling of `together`, so a difference there isn't a change.
+// Whether a person would see no change, which is what Undo and its messages go by. Unlike `==`, it
+// overlooks the order and the spelling of `together`, and any name there that makes no bloc. Only
+// adoption.stet compares plans by `==`, to decide what a link may replace without asking.
 pub fn Plan.is_same_as(self, other: Plan) -> Bool {
   Plan { ..self, together: @blocs() } == Plan { ..other, together: other.blocs() }
 }

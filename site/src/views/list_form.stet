@@ -1,6 +1,5 @@
 // The dialog that replaces the whole roster with a typed or pasted list.
 import widgets/dialog { AlertDialog }
-import widgets/toasts
 import ../rules/roster_text
 import ../state
 
@@ -24,12 +23,7 @@ pub view ListForm(on.close) {
       return
     }
 
-    note = if listing.has_headings { " The first line was taken for headings." } else { "" }
-    message = "Replaced the founders.{note}"
-
-    // With no change there's no offer of Undo to carry the note, and that line may be a newcomer.
-    if listing.has_headings and listing.people == state.roster { toasts.show(message) }
-    state.set_roster(listing.people, message)
+    state.use_list(listing)
     on.close()
   }
 
