@@ -53,17 +53,32 @@ pub fn parse(text: Str) -> Listing {
   Listing { people, has_headings }
 }
 
+// Tabs part a line if it has one, and otherwise commas do. The first complaint that fits is made.
 fn split(line: Str) -> List<Text> {
-  if has_stray_tab(line) {
+  has_tab = line.has('\t')
+  Parted { cells, has_bad_quotes } = part_at(if has_tab { '\t' } else { ',' }, line)
+
+  // A tab that nobody can see would turn a whole line of entries into one name.
+  if has_tab and (cells[0].has(',') or cells[0].has(';')) and cells[1..].all(it => it.is_empty()) {
     fail Mistake { message: "separate the entries with commas or tabs, not both." }
   }
 
-  if is_split_by_semicolons(line) {
-    fail Mistake { message: "separate the entries with commas or tabs." }
+  // A semicolon is part of a name if all four entries are there. If the quotes don't suit commas,
+  // it's only taken for the separator if they suit it.
+  if not has_tab and line.has(';') {
+    is_separator = if has_bad_quotes {
+      not part_at(';', line).has_bad_quotes
+    } else {
+      cells.size < 4
+    }
+
+    if is_separator {
+      fail Mistake { message: "separate the entries with commas or tabs." }
+    }
   }
 
-  cells = entries_in(line, if line.has('\t') { '\t' } else { ',' }) else fail Mistake {
-    message: "quotes have to go round a whole entry, with no space outside them.",
+  if has_bad_quotes {
+    fail Mistake { message: "quotes have to go round a whole entry, with no space outside them." }
   }
 
   if cells.size > 4 {
@@ -73,29 +88,18 @@ fn split(line: Str) -> List<Text> {
   cells
 }
 
-// Returns none if the quotes are wrong.
-fn entries_in(line: Str, separator: csv.Separator) -> List<Text>? {
-  rows = csv.rows(line, separator) catch _ { return none }
-  rows.flatten().map(cell => tidy(cell))
-}
+// If the quotes are bad, the line is cut at every separator, which is enough to choose a complaint.
+data Parted { cells: List<Text>, has_bad_quotes: Bool }
 
-// A tab that nobody can see would turn a whole line of entries into one name.
-fn has_stray_tab(line: Str) -> Bool {
-  if not line.has('\t') { return false }
-
-  // Quotes that suit the commas are wrong for the tab, and it's still the tab that's at fault.
-  cells = entries_in(line, '\t') else line.split('\t').list().map(cell => tidy(cell))
-  (cells[0].has(',') or cells[0].has(';')) and cells[1..].all(cell => cell.is_empty())
-}
-
-// If all four entries are there, a semicolon is part of a name.
-fn is_split_by_semicolons(line: Str) -> Bool {
-  if not line.has(';') or line.has('\t') { return false }
-  if entries_in(line, ',') is some(cells) {
-    cells.size < 4
-  } else {
-    entries_in(line, ';') is not none
+fn part_at(separator: csv.Separator, line: Str) -> Parted {
+  rows = csv.rows(line, separator) catch _ {
+    return Parted {
+      cells: line.split(separator).list().map(cell => tidy(cell)),
+      has_bad_quotes: true,
+    }
   }
+
+  Parted { cells: rows.flatten().map(cell => tidy(cell)), has_bad_quotes: false }
 }
 
 const headings: List<Text> = ["name", "employer", "hours", "dollars"]
