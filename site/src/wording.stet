@@ -1,7 +1,7 @@
 // Puts rules and names into words.
 import ./rules/adoption { Renaming }
 import ./rules/assembly { Seat, game_of }
-import ./rules/charter { Basis, Majority, Rules }
+import ./rules/charter { Basis, Majority, Rules, Weighting }
 import ./rules/findings { Lift }
 import ./rules/founders { Founder, Roster }
 import ./rules/game { Heads, Weight }
@@ -89,7 +89,7 @@ pub fn clause(rules: Rules, roster: Roster) -> Text {
   claim rules.whole_votes or result == rules_sentence(rules, roster.size)
 
   // A meeting that counts to this number reaches the page's own result, whoever teams up.
-  spec all_votes = weights.held(roster, rules.blend, whole_votes: true).sum()
+  spec all_votes = weights.of(roster, Weighting { blend: rules.blend, whole_votes: true }).sum()
   claim if rules.whole_votes {
     every together: List<Text> {
       result.ends_with(" is {game_of(roster, rules, together).weight_needed} of {all_votes}.")
@@ -98,7 +98,7 @@ pub fn clause(rules: Rules, roster: Roster) -> Text {
 
   sentence = rules_sentence(rules, roster.size)
   if not rules.whole_votes { return sentence }
-  total = weights.held(roster, rules.blend, rules.whole_votes).sum()
+  total = weights.of(roster, rules.weighting()).sum()
   "{sentence} In whole votes, the majority is {rules.majority.weight_needed(total)} of {total}."
 }
 

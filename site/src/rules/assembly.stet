@@ -2,7 +2,7 @@
 // shows.
 import ./banzhaf
 import ./blocs
-import ./charter { Blend, Rules }
+import ./charter { Rules, Weighting }
 import ./founders { Founder, Roster }
 import ./game { Game, Voter, Weight, max_voters }
 import ./power { Power }
@@ -66,23 +66,16 @@ pub spec fn is_named_for_members(seat: Seat, roster: [Founder]) -> Bool {
 // The vote that an assembly holds, for claims about assemblies that are never convened.
 pub spec fn game_of(roster: Roster, rules: Rules, together: [Text]) -> Game {
   Game {
-    voters: voters_of(roster, rules.blend, rules.whole_votes, together),
-    weight_needed: rules.majority.weight_needed(
-      weights.held(roster, rules.blend, rules.whole_votes).sum()
-    ),
+    voters: voters_of(roster, rules.weighting(), together),
+    weight_needed: rules.majority.weight_needed(weights.of(roster, rules.weighting()).sum()),
     heads_needed: min(rules.head_count, roster.size),
   }
 }
 
-pub spec fn voters_of(
-  roster: Roster,
-  blend: Blend,
-  whole_votes: Bool,
-  together: [Text],
-) -> List<Voter> {
+pub spec fn voters_of(roster: Roster, weighting: Weighting, together: [Text]) -> List<Voter> {
   claim result.size == blocs.formed(roster, together, roster.size).size
 
-  own = weights.held(roster, blend, whole_votes)
+  own = weights.of(roster, weighting)
   groups = blocs.formed(roster, together, roster.size)
   by_weight(groups, own).map(members => voter_of(members, own))
 }
@@ -119,7 +112,7 @@ pub fn convene(roster: Roster, rules: Rules, together: [Text]) -> Assembly {
   claim never panics except ["deep recursion"]
   claim terminates
 
-  spec own = weights.held(roster, rules.blend, rules.whole_votes)
+  spec own = weights.of(roster, rules.weighting())
   claim result.total_weight == own.sum()
   claim every weight: Weight {
     (weight >= result.game.weight_needed)
@@ -142,7 +135,7 @@ pub fn convene(roster: Roster, rules: Rules, together: [Text]) -> Assembly {
   claim every seat in result.seats { blocs.is_one_voter(seat.members, roster, together) }
   claim every seat in result.seats { is_named_for_members(seat, roster) }
 
-  own_weights = weights.held(roster, rules.blend, rules.whole_votes)
+  own_weights = weights.of(roster, rules.weighting())
   total_weight = own_weights.sum()
   unsorted = blocs.form(roster, together)
 
@@ -286,7 +279,7 @@ proof fn shown_in_order(seats: [Seat], game: Game, total_weight: Int, a: Size, b
 pub proof fn everyone_can_pass(roster: Roster, rules: Rules, together: [Text]) {
   claim banzhaf.is_open(game_of(roster, rules, together))
 
-  own = weights.held(roster, rules.blend, rules.whole_votes)
+  own = weights.of(roster, rules.weighting())
   groups = blocs.formed(roster, together, roster.size)
   amounts = own.map(weight => Int(weight))
   blocs.nobody_is_lost(roster, together, roster.size, amounts)

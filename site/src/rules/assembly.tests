@@ -48,7 +48,7 @@ type Amount = Int where 0 <= it <= 6
 // This model knows nothing of seats. It tries each vote of the people, and skips those that split
 // Acme.
 fn model_decisive(people: [Founder], rules: Rules, is_together: Bool, person: Size) -> Int {
-  own = weights.of(people, rules.blend)
+  own = weights.before_whole_votes(people, rules.blend)
   var bloc = 0
   for at, other in people {
     if is_together and other.employer == "Acme" { bloc |= 1 << at }

@@ -154,6 +154,17 @@ pub data Rules {
   whole_votes: Bool = false,
 }
 
+// The part of the rules that settles each founder's weight. Rules keeps these as two fields, since
+// that's how saved plans and links have them.
+pub data Weighting { blend: Blend, whole_votes: Bool }
+
+pub fn Rules.weighting(self) -> Weighting {
+  // Claims call this as well as code, so they'd share a slip in it.
+  claim result.blend == @blend and result.whole_votes == @whole_votes
+
+  Weighting { blend: @blend, whole_votes: @whole_votes }
+}
+
 // A head count that was set for a larger group asks for everyone.
 pub fn Rules.heads_needed(self, people: Size) -> Heads { min(@head_count, people) }
 

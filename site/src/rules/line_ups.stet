@@ -2,7 +2,7 @@
 import unicode { name_key }
 import ./assembly
 import ./blocs { are_joined, formed }
-import ./charter { Blend, Rules }
+import ./charter { Rules, Weighting }
 import ./founders { Founder, Roster }
 import ./game { Game, Voter, Weight }
 import ./requirements { Requirements, are_met }
@@ -65,23 +65,22 @@ fn choices_from(employers: [Text]) -> List<List<Text>> {
   choices
 }
 
-// Each line-up's voters under one blend, in whole votes or not, which any majority and head count
-// can be tried on.
+// Each line-up's voters under one weighting, which any majority and head count can be tried on.
 pub type Weighed { people: Size, total_weight: Weight, voters: List<List<Voter>> }
 
-pub spec fn is_weighing(weighed: Weighed, of: LineUps, blend: Blend, whole_votes: Bool) -> Bool {
+pub spec fn is_weighing(weighed: Weighed, of: LineUps, weighting: Weighting) -> Bool {
   weighed.people == of.roster.size
-    and weighed.total_weight == weights.held(of.roster, blend, whole_votes).sum()
+    and weighed.total_weight == weights.of(of.roster, weighting).sum()
     and weighed.voters.size == of.all.size
     and every at, line_up in of.all {
-      weighed.voters[at] == assembly.voters_of(of.roster, blend, whole_votes, line_up.together)
+      weighed.voters[at] == assembly.voters_of(of.roster, weighting, line_up.together)
     }
 }
 
-pub fn LineUps.weigh(self, blend: Blend, whole_votes: Bool) -> Weighed {
-  claim is_weighing(result, self, blend, whole_votes)
+pub fn LineUps.weigh(self, weighting: Weighting) -> Weighed {
+  claim is_weighing(result, self, weighting)
 
-  own_weights = weights.held(@roster, blend, whole_votes)
+  own_weights = weights.of(@roster, weighting)
   Weighed {
     people: @roster.size,
     total_weight: own_weights.sum(),
@@ -91,7 +90,7 @@ pub fn LineUps.weigh(self, blend: Blend, whole_votes: Bool) -> Weighed {
   }
 }
 
-// The rules have to have the blend and the kind of votes that were weighed.
+// The rules have to have the weighting that was used.
 pub fn Weighed.game(self, line_up: Size, rules: Rules) -> Game {
   Game {
     voters: @voters[line_up],
@@ -107,7 +106,7 @@ pub spec fn game_at(of: LineUps, at: Int, rules: Rules) -> Game {
 }
 
 pub proof fn games_are_true(weighed: Weighed, of: LineUps, rules: Rules) {
-  require is_weighing(weighed, of, rules.blend, rules.whole_votes)
+  require is_weighing(weighed, of, rules.weighting())
   claim every at in 0..of.all.size { weighed.game(at, rules) == game_at(of, at, rules) }
 }
 

@@ -23,7 +23,7 @@ test "the line-ups are the model's, and each has the vote that its switches give
   group = model.draw_group(seed, size).with_whole_votes(each(false, true))
   line_ups = LineUps(group.people)
   expect line_ups.all.map(line_up => line_up.together) == group.line_ups()
-  weighed = line_ups.weigh(group.rules.blend, group.rules.whole_votes)
+  weighed = line_ups.weigh(group.rules.weighting())
   for at, line_up in line_ups.all {
     expect weighed.game(at, group.rules)
       == assembly.convene(group.people, group.rules, line_up.together).game

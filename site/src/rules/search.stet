@@ -2,7 +2,7 @@
 import ./assembly
 import ./banzhaf
 import ./blocs
-import ./charter { Blend, Majority, Rules, majorities, steps_to }
+import ./charter { Blend, Majority, Rules, Weighting, majorities, steps_to }
 import ./founders { Roster }
 import ./game { Game, Heads, Voter }
 import ./line_ups {
@@ -103,7 +103,7 @@ pub fn nearest(asked: Question) -> Rules? {
       if blends[..b].has(rules.blend) { is_no_further(best, asked, rules) }
     }
 
-    weighed = line_ups.weigh(blend, asked.present.whole_votes)
+    weighed = line_ups.weigh(Weighting { ..asked.present.weighting(), blend })
     for m, majority in all_majorities {
       invariant every rules: Rules {
         is_done = rules.blend == blend and all_majorities[..m].has(rules.majority)
@@ -215,7 +215,7 @@ fn meets_in_all(
   required: Requirements,
   edit order: List<Size>,
 ) -> Bool {
-  proved require is_weighing(weighed, line_ups, rules.blend, rules.whole_votes)
+  proved require is_weighing(weighed, line_ups, rules.weighting())
   proved require lists_all(order, line_ups.all.size)
   claim result == always_meet(line_ups.roster, rules, required)
   claim lists_all(order, line_ups.all.size)

@@ -52,7 +52,7 @@ pub fn judge(line_ups: LineUps, rules: Rules, required: Requirements) -> Verdict
 
   claim every breach in result.breaches { is_first(breach, line_ups, rules, required) }
 
-  weighed = line_ups.weigh(rules.blend, rules.whole_votes)
+  weighed = line_ups.weigh(rules.weighting())
 
   // What's counted is each line-up's true vote, and the line-ups stand for every setting.
   proof games_are_true(weighed, line_ups, rules)

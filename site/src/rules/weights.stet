@@ -1,18 +1,18 @@
 // Turns a blend into voting weights. They're whole numbers over a common denominator, so nothing is
 // rounded unless the rules ask for whole votes, and a coalition that's exactly on the threshold is
 // judged rightly.
-import ./charter { Blend }
+import ./charter { Blend, Weighting }
 import ./founders { Founder, max_dollars, max_hours }
 import ./game { Weight, max_voters, max_weight }
 
 // What each founder brings to a vote. Everything that's counted or shown starts from this.
-pub fn held(people: [Founder], blend: Blend, whole_votes: Bool) -> List<Weight> {
+pub fn of(people: [Founder], weighting: Weighting) -> List<Weight> {
   require 1 <= people.size <= max_voters
   claim never panics
   claim result.size == people.size
-  spec exact = of(people, blend)
-  claim whole_votes or result == exact
-  claim if whole_votes {
+  spec exact = before_whole_votes(people, weighting.blend)
+  claim weighting.whole_votes or result == exact
+  claim if weighting.whole_votes {
     every at, votes in result { is_nearest_percent(votes, exact[at], exact.sum()) }
   }
 
@@ -33,8 +33,8 @@ pub fn held(people: [Founder], blend: Blend, whole_votes: Bool) -> List<Weight> 
     }
   }
 
-  weights = of(people, blend)
-  if not whole_votes { return weights }
+  weights = before_whole_votes(people, weighting.blend)
+  if not weighting.whole_votes { return weights }
   total = weights.sum()
   weights.map(weight => (200 * weight + total) / (2 * total))
 }
@@ -44,7 +44,8 @@ pub spec fn is_nearest_percent(votes: Int, weight: Int, total: Int) -> Bool {
   (2 * votes - 1) * total <= 200 * weight < (2 * votes + 1) * total
 }
 
-pub fn of(people: [Founder], blend: Blend) -> List<Weight> {
+// The blend's exact weights, which are only the ones that count if whole votes aren't in use.
+pub fn before_whole_votes(people: [Founder], blend: Blend) -> List<Weight> {
   require 1 <= people.size <= max_voters
   claim never panics
   claim result.size == people.size

@@ -2,7 +2,8 @@ import ./founders { Dollars, Hours, max_dollars, max_hours }
 import ./share
 
 fn shares(gifts: [(Hours, Dollars)], blend: Blend) -> List<Text> {
-  weights = of(gifts.map(((hours, dollars)) => Founder { name: "", hours, dollars }), blend)
+  weights =
+    before_whole_votes(gifts.map(((hours, dollars)) => Founder { name: "", hours, dollars }), blend)
   weights.map(weight => share.text(share.of(weight, weights.sum())))
 }
 
@@ -25,7 +26,7 @@ test "the largest contributions that can be entered fit" {
 
 fn votes_by_money(gifts: [Dollars]) -> List<Weight> {
   people = gifts.map(dollars => Founder { name: "", hours: 0, dollars })
-  held(people, Blend { equal: 0, work: 0, money: 100 }, whole_votes: true)
+  of(people, Weighting { blend: Blend { equal: 0, work: 0, money: 100 }, whole_votes: true })
 }
 
 test "whole votes are rounded one by one, and needn't total 100" {
@@ -46,5 +47,5 @@ test "half a vote is rounded up, and anything less is rounded down" {
 test "whole votes are rounded once, after the blend's parts are added up" {
   // The first has 10% + 12.5% + 7.5%, which would come to 31 if each part were rounded.
   people = [(1, 1), (3, 3)].map(((hours, dollars)) => Founder { name: "", hours, dollars })
-  expect held(people, mixed, whole_votes: true) == [30, 70]
+  expect of(people, Weighting { blend: mixed, whole_votes: true }) == [30, 70]
 }

@@ -25,7 +25,7 @@ pub fn compare(roster: Roster, rules: Rules, employer: Str) -> Comparison {
   claim result.together.assembly == assembly.convene(roster, rules, [employer])
 
   // Voting together changes the employer's power, and never its weight.
-  spec own = weights.held(roster, rules.blend, rules.whole_votes)
+  spec own = weights.of(roster, rules.weighting())
   claim result.apart.weight
     == result.together.weight
     == share.rounded(staff_weights(roster, own, employer).sum(), own.sum())
@@ -68,7 +68,7 @@ pub spec fn has_staff(seat: Seat, roster: [Founder], employer: Str) -> Bool {
 fn outcome(roster: Roster, rules: Rules, together: [Text], employer: Str) -> Outcome {
   claim never panics except ["deep recursion"]
   claim result.assembly == assembly.convene(roster, rules, together)
-  spec own = weights.held(roster, rules.blend, rules.whole_votes)
+  spec own = weights.of(roster, rules.weighting())
   claim result.weight == share.rounded(staff_weights(roster, own, employer).sum(), own.sum())
   claim result.power == staff_power(result.assembly, roster, employer)
 

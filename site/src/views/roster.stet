@@ -27,7 +27,7 @@ Line is fields.Fields
 type Editing = newcomer | founder(Founder) | everyone
 
 live lines = {
-  own = weights.held(state.roster, state.rules.blend, state.rules.whole_votes)
+  own = weights.of(state.roster, state.rules.weighting())
   List.filled_by(own.size, at => {
     (person, seat) = (state.roster[at], state.current.seats[state.current.seat_of(at)])
     Line {
