@@ -35,7 +35,23 @@ pub spec fn all_times_decisive(game: Game) -> Int {
   range_list(0, game.voters.size).sum(voter => times_decisive(game, voter))
 }
 
+// The voters can be in any order, but it's quickest with the heaviest first, as in an assembly.
 pub fn measure(game: Game) -> List<Power> {
+  claim never panics except ["deep recursion"]
+  claim result.size == game.voters.size
+  claim every voter, power in result { describes(power, game, voter) }
+
+  // The count settles the last voter first, and can stop far sooner if that's the heaviest.
+  backward = Game { ..game, voters: game.voters.reversed() }
+  powers = measure_as_listed(backward).reversed()
+  prove every voter, power in powers { describes(power, game, voter) } by {
+    order_is_ignored(backward, game, power, voter)
+  }
+
+  powers
+}
+
+fn measure_as_listed(game: Game) -> List<Power> {
   claim never panics except ["deep recursion"]
   claim result.size == game.voters.size
   claim every voter, power in result { describes(power, game, voter) }
@@ -130,7 +146,7 @@ pub proof fn one_ruler(game: Game, rulers: Power, ruler: Size, others: Power, ot
 }
 
 // Listing the voters backward changes nobody's power.
-pub proof fn order_is_ignored(backward: Game, game: Game, power: Power, voter: Size) {
+proof fn order_is_ignored(backward: Game, game: Game, power: Power, voter: Size) {
   require banzhaf.is_reversal(backward, game), voter < game.voters.size
   require describes(power, backward, game.voters.size - 1 - voter)
   claim describes(power, game, voter)

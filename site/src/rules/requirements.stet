@@ -92,7 +92,6 @@ pub proof fn forbids_what_breaks(
   prove 0 <= all_decisive <= max_voters * (1 << max_voters)
 }
 
-// The voters come heaviest first, as in an assembly.
 pub fn Requirements.broken_in(self, game: Game) -> List<Requirement> {
   claim every requirement: Requirement {
     result.has(requirement) == is_broken(self, requirement, game)
@@ -100,13 +99,7 @@ pub fn Requirements.broken_in(self, game: Game) -> List<Requirement> {
 
   claim result.is_empty() == are_met(self, game)
 
-  // The count settles the last voter first, and can stop far sooner if that's the heaviest.
-  backward = Game { ..game, voters: game.voters.reversed() }
-  powers = power.measure(backward).reversed()
-  prove every voter, own in powers { power.describes(own, game, voter) } by {
-    power.order_is_ignored(backward, game, own, voter)
-  }
-
+  powers = power.measure(game)
   all_decisive = powers.sum(own => own.decisive)
   proof forbids_what_breaks(self, game, powers, all_decisive)
   Requirement.all.filter(requirement => powers.any(own => @forbids(requirement, own, all_decisive)))

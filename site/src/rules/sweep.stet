@@ -6,7 +6,6 @@ import ./power { Power }
 
 pub data Stop { majority: Majority, powers: List<Power> }
 
-// The voters come heaviest first, as in an assembly.
 pub fn over_majorities(voters: [Voter], total_weight: Weight, heads_needed: Heads) -> List<Stop> {
   require voters.size <= max_voters, total_weight > 0
   claim never panics except ["deep recursion"]
@@ -16,18 +15,10 @@ pub fn over_majorities(voters: [Voter], total_weight: Weight, heads_needed: Head
   // Each stop has the voters' true power under its majority, in the order that they were given.
   claim every stop in result { is_true_of(stop, voters, total_weight, heads_needed) }
 
-  // The count settles the last voter first, and can stop far sooner if that's the heaviest.
-  lightest_first = voters.reversed()
   var stops = List<Stop>()
   for majority in majorities {
     weight_needed = majority.weight_needed(total_weight)
-    game = Game { voters: copy lightest_first, weight_needed, heads_needed }
-    powers = power.measure(game).reversed()
-    spec given = Game { voters: voters.list(), weight_needed, heads_needed }
-    prove every voter, each in powers { power.describes(each, given, voter) } by {
-      power.order_is_ignored(game, given, each, voter)
-    }
-
+    powers = power.measure(Game { voters: voters.list(), weight_needed, heads_needed })
     stops.push(Stop { majority, powers })
   }
 
