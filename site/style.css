@@ -37,37 +37,14 @@ body { background: var(--paper); }
 .panel > header h2 { font: 600 1.7rem / 1.2 var(--font-heading); }
 .panel > header p { max-width: 46rem; }
 
-.choices { --gap: 0.4rem; }
-.choices [aria-pressed=true] { border-color: var(--tone); background: color-mix(in oklab, var(--tone) 18%, var(--sheet)); }
-
-/* A press that leaves the limit's field can change the verdict's height, and so move what was pressed.
-   It reaches further while it's held, so that the press still lands. */
-:is(#search .row > *, .breach button):active { position: relative; }
-:is(#search .row > *, .breach button):active::after { content: ""; position: absolute; inset: -8rem 0; }
-
 /* A link's message can name any number of charters, and mustn't push Undo off the screen. */
 .toast > span { max-height: 40dvh; overflow-y: auto; overflow-wrap: anywhere; }
-
-.mark {
-  padding: 0 0.45rem;
-  border: 1px dashed currentColor;
-  border-radius: 1rem;
-  color: var(--muted-foreground);
-  font-size: 0.72rem;
-  font-weight: 600;
-  line-height: 15px;
-  white-space: nowrap;
-}
-.mark.veto { border: 1px solid var(--veto); background: var(--veto); color: var(--sheet); }
 
 main { display: grid; grid-template-columns: 19rem minmax(0, 1fr); gap: 1.25rem; align-items: start; }
 main > * { grid-column: 2; }
 main > aside { grid-area: 1 / 1 / span 7; }
 
 .swatch { display: inline-block; flex: none; width: 0.7rem; height: 0.7rem; border-radius: 3px; background: var(--tone); }
-
-.key { display: flex; flex-wrap: wrap; gap: 0.25rem 1rem; margin: 0; padding: 0; font-size: 0.8rem; list-style: none; }
-.key li { display: flex; align-items: center; gap: 0.35rem; margin: 0; }
 
 .overview { display: grid; grid-template-columns: minmax(0, 1fr) 16rem; gap: 1.5rem; outline: none; }
 
@@ -84,5 +61,4 @@ main > aside { grid-area: 1 / 1 / span 7; }
    own sheets, and gets an edge in case that's close to the person's own. */
 @media (forced-colors: active) {
   .swatch { forced-color-adjust: none; outline: 1px solid CanvasText; }
-  .choices [aria-pressed=true] { background: Highlight; color: HighlightText; }
 }

@@ -1,3 +1,6 @@
+.choices { --gap: 0.4rem; }
+.choices [aria-pressed=true] { border-color: var(--tone); background: color-mix(in oklab, var(--tone) 18%, var(--sheet)); }
+
 ul { margin: 0; padding: 0; list-style: none; outline: none; }
 
 li { display: grid; grid-template-columns: repeat(3, minmax(0, 1fr)); gap: 0.9rem 1.75rem; margin: 0; padding: 1.1rem; }
@@ -20,4 +23,8 @@ form input { flex: 1; min-width: 0; }
 
 @media (max-width: 34rem) {
   li { grid-template-columns: minmax(0, 1fr); padding-inline: 0.75rem; }
+}
+
+@media (forced-colors: active) {
+  .choices [aria-pressed=true] { background: Highlight; color: HighlightText; }
 }

@@ -4,6 +4,9 @@
 .count select { width: auto; max-width: 11rem; font-weight: 600; }
 .count strong { color: var(--decides); }
 
+.key { display: flex; flex-wrap: wrap; gap: 0.25rem 1rem; margin: 0; padding: 0; font-size: 0.8rem; list-style: none; }
+.key li { display: flex; align-items: center; gap: 0.35rem; margin: 0; }
+
 .lost { --tone: var(--fails); }
 .won { --tone: color-mix(in oklab, var(--passes) 45%, var(--sheet)); }
 .decisive { --tone: var(--decides); }

@@ -3,11 +3,6 @@
 fieldset { display: grid; gap: 0.45rem; min-width: 0; margin: 0; padding: 0; border: 0; }
 legend { margin-bottom: 0.4rem; padding: 0; font: 600 1.1rem var(--font-heading); }
 
-.slider { display: grid; grid-template-columns: 1fr auto; gap: 0 0.5rem; font-weight: 400; }
-.slider span { grid-area: 1 / 1; }
-.slider strong { grid-area: 1 / 2; font-variant-numeric: tabular-nums; }
-.slider input { grid-column: 1 / -1; width: 100%; min-height: 0; height: 1.25rem; margin: 0; }
-
 .whole-votes { display: flex; align-items: center; gap: 0.5rem; font-weight: 400; }
 
 .bloc { display: flex; align-items: center; gap: 0.5rem; }

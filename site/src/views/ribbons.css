@@ -36,6 +36,18 @@ path { fill: var(--tone); fill-opacity: 0.45; pointer-events: auto; transition: 
 .name { overflow: hidden; text-overflow: ellipsis; font-weight: 600; }
 .figure { flex: none; min-width: 2.7rem; font-variant-numeric: tabular-nums; text-align: right; }
 
+.mark {
+  padding: 0 0.45rem;
+  border: 1px dashed currentColor;
+  border-radius: 1rem;
+  color: var(--muted-foreground);
+  font-size: 0.72rem;
+  font-weight: 600;
+  line-height: 15px;
+  white-space: nowrap;
+}
+.mark.veto { border: 1px solid var(--veto); background: var(--veto); color: var(--sheet); }
+
 @media (max-width: 40rem) {
   .ribbons { --left: 7.5rem; --right: 8.25rem; }
   .label { gap: 0.25rem; padding-inline: 0.3rem; font-size: 0.8rem; }

@@ -1,9 +1,9 @@
 // The main picture: each voter's share of the weight flows into their share of the power.
 import ../drawing/ribbons { Band }
 import ../rules/assembly { Seat }
+import ../rules/power { Power }
 import ../rules/share
 import ../state
-import ./marks { StandingMark }
 
 pub view Ribbons() {
   live seats = state.current.seats
@@ -49,4 +49,14 @@ view Ribbon(seat: Seat, weight: Band, power: Band) {
       <StandingMark power={seat.power}/>
     </span>
   </li>
+}
+
+view StandingMark(power: Power) {
+  if power.passes_alone {
+    <span class="mark veto">"rules alone"</span>
+  } else if power.blocks_alone {
+    <span class="mark veto">"veto"</span>
+  } else if power.never_matters {
+    <span class="mark">"no say"</span>
+  }
 }
