@@ -21,6 +21,10 @@ pub fn listed(items: [Text]) -> Text {
 expect [listed([]), listed(["A"]), listed(["A", "B"]), listed(["A", "B", "C"])]
   == ["", "A", "A and B", "A, B and C"]
 
+pub fn names_or_nobody(names: [Text], nobody: Str = "nobody") -> Text {
+  if names.is_empty() { nobody } else { listed(names) }
+}
+
 pub fn people(count: Int) -> Text { count.with_noun("person", "people") }
 
 // A bloc's name is followed by those of its members.

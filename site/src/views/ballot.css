@@ -1,8 +1,8 @@
 .ballot { display: grid; gap: 0.9rem; align-content: start; }
 p { margin: 0; }
 
-.verdict { color: var(--passes); font: 600 1.4rem var(--font-heading); }
-.verdict.lost { color: var(--veto); }
+.result { color: var(--passes); font: 600 1.4rem var(--font-heading); }
+.result.lost { color: var(--veto); }
 
 .meter p { display: flex; justify-content: space-between; gap: 1rem; margin-bottom: 0.4rem; font-size: 0.875rem; }
 .meter .muted { flex: none; }

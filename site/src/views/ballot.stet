@@ -20,8 +20,8 @@ pub view Ballot() {
   }
 
   <div class="ballot">
-    <p class="verdict" class.lost={not @game.passes(trial.votes)} role="status">
-      {verdict(@has_weight, @has_heads)}
+    <p class="result" class.lost={not @game.passes(trial.votes)} role="status">
+      {result_of_vote(@has_weight, @has_heads)}
     </p>
     <Meter
       label="{@amount} in favor"
@@ -61,7 +61,7 @@ pub view Ballot() {
   </div>
 }
 
-table verdict(has_weight: Bool, has_heads: Bool) -> Str {
+table result_of_vote(has_weight: Bool, has_heads: Bool) -> Str {
   true  | true  => "The proposal passes."
   true  | false => "It fails: too few people."
   false | true  => "It fails: too little weight."

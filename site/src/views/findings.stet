@@ -51,7 +51,7 @@ view Names(seats: [Seat]) {
   names = seats.map(seat => wording.full_name(seat, state.roster))
 
   <p class="names" class.many={seats.sum(seat => seat.members.size) > 3}>
-    if names.is_empty() { "Nobody" } else { {wording.listed(names)} }
+    {wording.names_or_nobody(names, nobody: "Nobody")}
   </p>
 }
 

@@ -82,7 +82,7 @@ fn names_where(stop: Stop, is_wanted: fn(Power) -> Bool) -> Text {
     if is_wanted(stop.powers[at]) { names.push(seat.name) }
   }
 
-  if names.is_empty() { "nobody" } else { wording.listed(names) }
+  wording.names_or_nobody(names)
 }
 
 // Names go beside the last column, since unanimity gives the layers the most even heights.

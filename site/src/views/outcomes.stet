@@ -64,6 +64,6 @@ fn is_featured(seat: Seat, employer: Str) -> Bool {
 view Named(label: Str, seats: [Seat]) {
   <dt>{label}</dt>
   <dd class.alarming={not seats.is_empty()}>
-    if seats.is_empty() { "nobody" } else { {wording.listed(seats.map(seat => seat.name))} }
+    {wording.names_or_nobody(seats.map(seat => seat.name))}
   </dd>
 }
