@@ -1,9 +1,27 @@
-import test_tabs { css, open_tab }
+import test_tabs { css, open_tab, wait }
 import ./rules/founders { Founder }
 import ./rules/model { Group, Standing }
-import ./helpers { named, open_group, open_with, quartet, ribbon_labels }
+import ./helpers {
+  column_texts, named, open_group, open_with, paste_list, quartet, ribbon_labels, verdict_lines,
+}
 
 with test_tabs
+
+test "the example in README.md runs as it's shown" {
+  tab = open_tab("/")
+  paste_list(tab, "Ann,,100,4500\nBob,,300,2500\nCal,,200,2500\nDot,,400,500")
+  tab.type("Money given", "100")
+  expect ribbon_labels(tab)
+    == ["Ann 45.0% 60.0%", "Bob 25.0% 20.0%", "Cal 25.0% 20.0%", "Dot 5.0% 0%"]
+  expect column_texts(tab, 6) == ["6", "2", "2", "0"] and named(tab) == ["Ann", "Dot"]
+  expect verdict_lines(tab)[0] == "Fails your requirements."
+  tab.click("Find the nearest rules")
+  wait(1s)
+  expect tab.is_visible("Weight is 100% money. Passing takes at least 55% of it.")
+  tab.click("Use these rules")
+  expect verdict_lines(tab) == ["Meets your requirements."]
+  expect column_texts(tab, 7) == ["41.7%", "25.0%", "25.0%", "8.3%"]
+}
 
 test "the picture lists each voter's weight and power, heaviest first" {
   // Ann is decisive in five coalitions, Bob and Cal in three each, and Dot in one.
