@@ -146,7 +146,7 @@ pub proof fn one_ruler(game: Game, rulers: Power, ruler: Size, others: Power, ot
 }
 
 // Listing the voters backward changes nobody's power.
-proof fn order_is_ignored(backward: Game, game: Game, power: Power, voter: Size) {
+pub proof fn order_is_ignored(backward: Game, game: Game, power: Power, voter: Size) {
   require banzhaf.is_reversal(backward, game), voter < game.voters.size
   require describes(power, backward, game.voters.size - 1 - voter)
   claim describes(power, game, voter)
