@@ -92,8 +92,9 @@ claims are in the files that are named, nearly all of them in site/src/rules/.
   that clashes with one of yours is picked out for the message (adoption.stet).
 - **A list that's accepted has a founder for each line that isn't blank,** or one fewer if it's found to
   have headings (roster_text.stet).
-- **Saving a charter or editing a founder overwrites no other,** and changing the founders leaves the
-  charters and the rules alone (plan.stet, founders.stet).
+- **Saving a charter replaces only one of the same name,** and editing a founder adds nobody and
+  overwrites nobody else. Changing the founders leaves the charters and the rules alone (plan.stet,
+  founders.stet).
 - **The page starts over only after a yes,** going by Stet's experimental model of a page (app.stet).
 
 The main picture's figures, a charter's comparison and the chart are also proved to be worked out without
@@ -187,7 +188,7 @@ These fill in what SPEC.md leaves open.
   even if the founders stay the same.
 - Using a list edits every founder. An open list warns once before it replaces founders that have changed.
 
-### Weights, majorities and blocs
+### Weights, majorities, blocs and charters
 
 - If nobody has given any work, or any money, that part of the blend is shared equally.
 - A majority is over half, two thirds, or at least a whole percentage from 51 to 100. Nobody abstains.
@@ -202,7 +203,10 @@ These fill in what SPEC.md leaves open.
   lifted anywhere in it, which gives those majorities.
 - Without whole votes, a trial vote that rounds to the majority's line without being on it reads "Just
   under" or "Just over" that line.
-- A charter holds only rules, and is always tried on the current founders.
+- The widest gap between weight and power goes by the rounded figures, and is left out if it's under a
+  point.
+- A charter holds only rules, and is always tried on the current founders. An employer's totals in it are
+  added up exactly, and then rounded.
 
 ### Whole votes
 
